@@ -1,0 +1,34 @@
+// Who sits where. Only a passenger's row matters to the aisle, so that's all a cabin records.
+
+// Passengers are numbered from 0 in seat order, from the front of the cabin to the back.
+pub type Passenger = Size
+
+// Rows are numbered from 0, starting at the door.
+pub type Row = Size
+
+pub type Cabin { pub readonly row_of: List<Row> = [], pub readonly row_count: Size = 0 }
+  claim @row_of.is_sorted()
+  claim every row in @row_of { row < @row_count }
+
+// Makes a cabin from the number of passengers in each row, front row first.
+pub fn Cabin.new(row_sizes: [Size]) -> Cabin {
+  var cabin = Cabin {}
+  for size in row_sizes { cabin.add_row(size) }
+  cabin
+}
+
+// Adds a row at the back.
+pub fn Cabin.add_row(edit self, passengers: Size) {
+  claim @row_of.size == old @row_of.size + passengers
+
+  @row_of.grow_by(passengers, @row_count)
+  @row_count += 1
+}
+
+pub fn Cabin.passenger_count(self) -> Size { @row_of.size }
+
+test "passengers are numbered from the front, and an empty row still counts" {
+  cabin = Cabin.new([2, 0, 3])
+  expect cabin.row_of == [0, 0, 2, 2, 2]
+  expect cabin.row_count == 3
+}
