@@ -1,0 +1,41 @@
+test "a seat map, with every kind of mark" {
+  policy = parse("# first class\n7 | 7\n\n. . | . .  # blocked\n 0 2|2\t. | 10\n")
+  expect policy.cabin.row_of == [0, 0, 2, 2, 2, 2]
+  expect policy.cabin.row_count == 3
+  expect policy.group_of == [7, 7, 0, 2, 2, 10]
+}
+
+test "a map that was saved on Windows" {
+  expect parse(concat([byte_order_mark, "2 2\r\n\r\n1 1\r\n"])) == Policy([[2, 2], [1, 1]])
+}
+
+test "a seat that isn't a group is refused, with its line" {
+  word = each("A", "-1", "+1", "1.5", "1,2", "..", "9223372036854775808", "99999999999999999999")
+  expect parse("# map\n1 1\n\n1 {word}\n") fails :bad_seat(4, found) and found == word
+}
+
+test "the largest group" {
+  expect parse("9223372036854775807").group_of == [Int.max_value()]
+}
+
+test "a map needs a passenger" {
+  expect parse(each("", "\n \n", "# 1 2 3", ". | .")) fails :no_passengers
+}
+
+test "a map reads back as it was written" (rows: List<List<Group>>) {
+  seat_map = rows.map(groups => ". " + groups.map(group => "{group}").join(" ")).join("\n")
+  if rows.all(groups => groups.is_empty()) {
+    expect parse(seat_map) fails :no_passengers
+  } else {
+    policy = parse(seat_map)
+    expect policy.group_of == rows.flat_map(groups => groups)
+    for row, groups in rows {
+      expect policy.cabin.row_of.count(r => r == row) == groups.size
+    }
+  }
+}
+
+test "any bytes are read or refused, without a panic" (bytes: List<u8>) {
+  policy = parse(bytes) catch _ { return }
+  expect policy.cabin.passenger_count() > 0
+}
