@@ -1,0 +1,55 @@
+// The boarding times of many flights. They're kept as exact counts, so that parts of a contest can
+// be added together in any order, and nothing is rounded until it's reported.
+
+// `flights_taking[t]` is the number of flights that boarded in t turns.
+pub type Times { pub readonly flights_taking: List<Int> }
+
+pub fn Times.new(max_turns: Size) -> Times {
+  Times { flights_taking: List.filled(max_turns + 1, 0) }
+}
+
+pub fn Times.record(edit self, turns: Size) { @flights_taking[turns] += 1 }
+
+pub fn Times.add(edit self, other: Times) {
+  require other.flights_taking.size == @flights_taking.size
+
+  for turns, flights in other.flights_taking { @flights_taking[turns] += flights }
+}
+
+pub fn Times.flights(self) -> Int { @flights_taking.sum() }
+
+// `deviation` is the standard deviation of these flights themselves, so it divides by their number.
+pub data Summary { mean: F64, deviation: F64, best: Size, median: Size, p95: Size, worst: Size }
+
+pub fn Times.summary(self) -> Summary {
+  require @flights() > 0
+
+  flights = @flights()
+  mean = @average(turns => turns)
+  Summary {
+    mean,
+    deviation: @average(turns => (turns - mean) * (turns - mean)).sqrt(),
+    best: @nth_fastest(1),
+    median: @nth_fastest(flights - flights / 2),
+    p95: @nth_fastest(flights - flights / 20),
+    worst: @nth_fastest(flights),
+  }
+}
+
+// Averages a function of the boarding time over all the flights.
+fn Times.average(self, measure: fn(F64) -> F64) -> F64 {
+  var total = 0.0
+  for turns, flights in @flights_taking { total += F64(flights) * measure(F64(turns)) }
+  total / F64(@flights())
+}
+
+// Returns the fewest turns in which at least `rank` of the flights had boarded.
+fn Times.nth_fastest(self, rank: Int) -> Size {
+  var boarded = 0
+  for turns, flights in @flights_taking {
+    boarded += flights
+    if boarded >= rank { return turns }
+  }
+
+  panic("the rank is at most the number of flights")
+}
