@@ -1,0 +1,95 @@
+// Races a policy against a completely shuffled queue, over many flights and on all cores.
+import parallel
+import random
+import ./cabin { Passenger }
+import ./gate { Gate }
+import ./policy { Policy }
+import ./scorer { Scorer }
+import ./times { Times }
+
+pub type FlightCount = Int where it >= 1, "has to be at least 1"
+
+// The flights are shared among the cores in at most this many batches.
+const max_batches = 64
+
+// A win is a flight that the policy boarded in fewer turns than the shuffled queue did.
+pub type Results {
+  pub readonly policy: Times,
+  pub readonly shuffled: Times,
+  pub readonly wins: Int = 0,
+  pub readonly ties: Int = 0,
+  pub readonly losses: Int = 0,
+}
+
+// Someone sits down in every turn, so no flight takes more turns than it has passengers.
+fn Results.new(passenger_count: Size) -> Results {
+  Results { policy: Times(passenger_count), shuffled: Times(passenger_count) }
+}
+
+fn Results.record(edit self, policy_turns: Size, shuffled_turns: Size) {
+  @policy.record(policy_turns)
+  @shuffled.record(shuffled_turns)
+  @wins += Int(policy_turns < shuffled_turns)
+  @ties += Int(policy_turns == shuffled_turns)
+  @losses += Int(policy_turns > shuffled_turns)
+}
+
+fn Results.add(edit self, other: Results) {
+  @policy.add(other.policy)
+  @shuffled.add(other.shuffled)
+  @wins += other.wins
+  @ties += other.ties
+  @losses += other.losses
+}
+
+// All that a flight needs. Each batch has its own, and uses it for flight after flight.
+type Airport { policy_gate: Gate, open_gate: Gate, scorer: Scorer, queue: List<Passenger> }
+
+fn Airport.new(policy: Policy) -> Airport {
+  passenger_count = policy.cabin.passenger_count()
+  Airport {
+    policy_gate: Gate(policy.group_of),
+    open_gate: Gate.without_groups(passenger_count),
+    scorer: Scorer(policy.cabin),
+    queue: List.filled(passenger_count, Passenger(0)),
+  }
+}
+
+// Boards the flights numbered first..end. Each has its own stream of random numbers, so its result
+// doesn't depend on which batch it's in.
+fn Airport.fly(edit self, seed: u64, first: Int, end: Int, edit results: Results) {
+  claim never allocates
+
+  for flight in first..end {
+    var rng = random.stream(seed, flight)
+
+    // The opponent draws first, so that all policies for one cabin meet the same queues.
+    @open_gate.line_up(edit rng, edit @queue)
+    shuffled_turns = @scorer.turns(@queue)
+    @policy_gate.line_up(edit rng, edit @queue)
+    results.record(@scorer.turns(@queue), shuffled_turns)
+  }
+}
+
+// It can't read the clock or anything else outside, so the arguments alone decide the results.
+pub fn race(policy: Policy, flights: FlightCount, seed: u64) -> Results uses nothing {
+  airport = Airport(policy)
+  batches = min(flights, max_batches)
+  parallel.fold(
+    batches,
+    batches,
+    Results(policy.cabin.passenger_count()),
+    (edit results, batch) => {
+      var own = copy airport
+      first = batch_start(flights, batches, batch)
+      own.fly(seed, first, batch_start(flights, batches, batch + 1), edit results)
+    },
+    (edit results, take later) => results.add(later),
+  )
+}
+
+// Returns the number of a batch's first flight. Where the flights don't divide evenly, the first
+// batches have one extra.
+fn batch_start(flights: Int, batches: Int, batch: Int) -> Int {
+  batch * (flights / batches) + min(batch, flights % batches)
+}

@@ -1,0 +1,83 @@
+import ./policy { Group }
+import ./slow_cabin { simulate_boarding }
+
+type LowGroup = Int where 0 <= it < 4
+type SmallRow = List<LowGroup> where it.size <= 4
+type SmallMap = List<SmallRow> where it.size <= 5
+
+// This goes past max_batches, so that batches have one flight, several, and uneven numbers.
+type FewFlights = Int where 1 <= it <= 150
+
+data Seat { row: Size, group: Int }
+
+// Calls each group in turn, shuffles it, and plays the boarding out.
+fn slow_flight(seats: [Seat], edit rng: random.Rng) -> Int {
+  var queue = List<Seat>()
+  for group in Set.of(seats.map(seat => seat.group)).keys().sorted() {
+    var called = seats.filter(seat => seat.group == group)
+    rng.shuffle(edit called)
+    queue.append(called)
+  }
+
+  simulate_boarding(queue.map(seat => seat.row))
+}
+
+fn expect_same_as_slow_contest(rows: [List<Group>], flights: FlightCount, seed: u64) {
+  var seats = List<Seat>()
+  for row, groups in rows { seats.extend(groups.map(group => Seat { row, group })) }
+
+  var policy_turns = List<Int>(), shuffled_turns = List<Int>(), margins = List<Int>()
+  for flight in 0..flights {
+    var rng = random.stream(seed, flight)
+    shuffled_turns.push(slow_flight(seats.map(seat => Seat { ..seat, group: 0 }), edit rng))
+    policy_turns.push(slow_flight(seats, edit rng))
+    margins.push(shuffled_turns[flight] - policy_turns[flight])
+  }
+
+  results = race(Policy(rows), flights, seed)
+  expect results.wins == margins.count(margin => margin > 0)
+  expect results.ties == margins.count(margin => margin == 0)
+  expect results.losses == margins.count(margin => margin < 0)
+  for turns in 0..=seats.size {
+    expect results.policy.flights_taking[turns] == policy_turns.count(t => t == turns)
+    expect results.shuffled.flights_taking[turns] == shuffled_turns.count(t => t == turns)
+  }
+}
+
+test "a contest equals a slow one on one core" (map: SmallMap, flights: FewFlights, seed: u64) {
+  expect_same_as_slow_contest(map.map(row => row.map(group => Group(group))), flights, seed)
+}
+
+test "so does one in a full-sized cabin, with each of the scorer's methods" {
+  rows =
+    List.filled_by(each(17, 40, 80, 90), row => List.filled_by(6, seat => Group((row + seat) % 3)))
+  expect_same_as_slow_contest(rows, 5, u64.max_value())
+}
+
+test "another seed gives another contest" {
+  policy = Policy([[2, 2], [2, 1], [1, 1]])
+  expect race(policy, 1000, 7) == race(policy, 1000, 7)
+  expect race(policy, 1000, 7) != race(policy, 1000, 8)
+}
+
+test "policies for one cabin meet the same opponent" {
+  expect race(Policy([[1, 1], [1, 1], [1, 1]]), 200, 7).shuffled
+    == race(Policy([[3, 3], [2, 2], [1, 1]]), 200, 7).shuffled
+}
+
+// Of the 24 orders of four rows, 1, 13, 9 and 1 have a longest chain of 1, 2, 3 and 4. The limits
+// are five standard deviations.
+test "shuffled queues take as long as counting permutations says" {
+  results = race(Policy([[4], [3], [2], [1]]), 24_000, 1)
+  for turns, orders in [0, 1, 13, 9, 1] {
+    deviation = F64(1000 * orders * (24 - orders) / 24).sqrt()
+    expect F64(results.shuffled.flights_taking[turns] - 1000 * orders).abs() <= 5.0 * deviation
+  }
+
+  expect results.policy.flights_taking == [0, 24_000, 0, 0, 0]
+}
+
+test "the batches cover the largest number of flights" {
+  expect batch_start(Int.max_value(), max_batches, 0) == 0
+  expect batch_start(Int.max_value(), max_batches, max_batches) == Int.max_value()
+}
