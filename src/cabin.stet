@@ -27,8 +27,16 @@ pub fn Cabin.add_row(edit self, passengers: Size) {
 
 pub fn Cabin.passenger_count(self) -> Size { @row_of.size }
 
+// People in one row block each other, so no queue boards in fewer turns than this.
+pub fn Cabin.fullest_row_size(self) -> Size {
+  var sizes = List.filled(@row_count, Size(0))
+  for row in @row_of { sizes[row] += 1 }
+  sizes.max() else 0
+}
+
 test "passengers are numbered from the front, and an empty row still counts" {
   cabin = Cabin.new([2, 0, 3])
   expect cabin.row_of == [0, 0, 2, 2, 2]
   expect cabin.row_count == 3
+  expect cabin.fullest_row_size() == 3
 }

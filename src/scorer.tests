@@ -60,3 +60,14 @@ test "every queue of every cabin of six passengers" {
     try_every_order(edit scorer, cabin, edit queue, 0)
   }
 }
+
+test "the fullest row's size is the best time that any queue can have" (
+  sizes: RowSizes,
+  seed: u64,
+) {
+  cabin = Cabin(sizes.map(size => Size(size)))
+  var scorer = Scorer(cabin), queue = seat_order(cabin).reversed(), rng = random.new(seed)
+  expect scorer.turns(queue) == cabin.fullest_row_size()
+  rng.shuffle(edit queue)
+  expect scorer.turns(queue) >= cabin.fullest_row_size()
+}

@@ -1,0 +1,85 @@
+// Words a contest's results for a terminal.
+import printf
+import unicode
+import ./contest { Results }
+import ./policy { Policy }
+import ./times { Summary }
+
+const policy_label = "your policy"
+const shuffled_label = "shuffled queue"
+
+pub fn render(policy_name: Str, policy: Policy, seed: u64, results: Results) -> Text {
+  sections = [
+    heading(policy_name, policy, seed, results.policy.flights()),
+    summary_table(results),
+    win_table(results),
+    conclusion(policy, results),
+  ]
+
+  sections.join("\n")
+}
+
+fn heading(policy_name: Str, policy: Policy, seed: u64, flights: Int) -> Text {
+  passengers = policy.cabin.passenger_count().with_noun("passenger")
+  rows = policy.cabin.row_count.with_noun("row")
+  groups = Set.of(policy.group_of).size.with_noun("group")
+  "{printf.replace_control_chars(policy_name)} against a shuffled queue\n"
+    + "{passengers} in {rows}, called in {groups}\n"
+    + "{flights.with_noun("flight")}, seed {seed}\n"
+}
+
+fn summary_table(results: Results) -> Text {
+  rows: List<List<Text>> = [
+    ["Turns to board", "average", "std dev", "best", "median", "95% within", "worst"],
+    summary_row(policy_label, results.policy.summary()),
+    summary_row(shuffled_label, results.shuffled.summary()),
+  ]
+
+  unicode.format_table(rows, [:left, :right, :right, :right, :right, :right, :right])
+}
+
+fn summary_row(label: Str, summary: Summary) -> List<Text> {
+  ranks = [summary.best, summary.median, summary.p95, summary.worst]
+  var cells: List<Text> = [label, summary.mean.to_fixed(2), summary.deviation.to_fixed(2)]
+  cells + ranks.map(turns => turns.with_commas())
+}
+
+fn win_table(results: Results) -> Text {
+  var rows: List<List<Text>> = [["Boarded first", "flights", "share"]]
+  counts = [(policy_label, results.wins), ("tie", results.ties), (shuffled_label, results.losses)]
+  for (label, count) in counts {
+    rows.push([label, count.with_commas(), percent(count, results.policy.flights())])
+  }
+
+  unicode.format_table(rows, [:left, :right, :right])
+}
+
+// Only none is shown as 0.0%, and only all as 100.0%.
+fn percent(part: Int, whole: Int) -> Text {
+  rounded = (100.0 * F64(part) / F64(whole)).to_fixed(1)
+  if rounded == "0.0" and part > 0 { return "<0.1%" }
+  if rounded == "100.0" and part < whole { return ">99.9%" }
+  "{rounded}%"
+}
+
+table Verdict   | sentence: Str {
+  policy_wins   | "Your policy wins!"
+  shuffled_wins | "The shuffled queue wins."
+  too_close     | "Too close to call: luck could explain the difference in wins."
+}
+
+// A sign test. Between equals, wins minus losses has a standard deviation of the square root of
+// their sum, and the winner has to lead by more than three of those.
+fn verdict(wins: Int, losses: Int) -> Verdict {
+  lead = i128(wins) - losses
+  if lead * lead <= 9 * (i128(wins) + losses) { return :too_close }
+  if lead > 0 { :policy_wins } else { :shuffled_wins }
+}
+
+fn conclusion(policy: Policy, results: Results) -> Text {
+  time_taken = 100.0 * results.policy.summary().mean / results.shuffled.summary().mean
+  floor = policy.cabin.fullest_row_size().with_noun("turn")
+  "{verdict(results.wins, results.losses).sentence}\n"
+    + "On average, your policy takes {time_taken.to_fixed(1)}% of the shuffled queue's time.\n"
+    + "A perfect policy would board this cabin in {floor}.\n"
+}
