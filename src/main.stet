@@ -1,9 +1,10 @@
-// boarding race POLICY
+// boarding race POLICY | list
 //
 // Reads the command line and the seat map, and prints the results. No other module uses a port.
 import cli
 import io
 import system
+import ./built_in { Count, Shape }
 import ./contest { FlightCount }
 import ./policy { Policy }
 import ./report
@@ -13,22 +14,49 @@ import ./report
 // A policy is a seat map: a line for each row, front row first, with a group number for each seat.
 // The lowest group boards first. | is the aisle, a period is an empty seat, and # starts a comment.
 type Command =
-  | race(policy: cli.FileOrDash, RaceOptions)  // race a seat map's file, or - for standard input
+  | race(policy: cli.FileOrDash, RaceOptions)  // race a built-in policy, a file, or - for stdin
+  | list                                       // list the built-in policies
+
+const default_rows = 17
+const default_seats = 6
 
 data RaceOptions {
   flights: FlightCount = 1_000_000,  // how many flights to simulate
   seed: u64?,                        // repeat the contest that printed this seed
+  rows: Count?,                      // rows in a built-in policy's cabin (17 by default)
+  seats: Count?,                     // seats in each of those rows (6 by default)
 }
 
 Command is cli.Cli
-RaceOptions is cli.Cli { flights as "-n --flights N", seed as "--seed SEED" }
+
+RaceOptions is cli.Cli {
+  flights as "-n --flights N", seed as "--seed SEED", rows as "--rows N", seats as "--seats N"
+}
 
 // The user asked for something that can't be done.
 type Refusal { message: Text }
 
+// A built-in policy's title comes before a file of that name, which ./NAME still reaches.
+fn choose_policy(source: cli.FileOrDash, options: RaceOptions) -> Policy {
+  if built_in.find(source.text()) is some(chosen) {
+    rows = options.rows else default_rows
+    return chosen.policy(Shape { rows, seats_per_row: options.seats else default_seats })
+  }
+
+  from_file = read_policy(source)
+  if options.rows is not none or options.seats is not none {
+    fail Refusal { message: "--rows and --seats are only for built-in policies" }
+  }
+
+  from_file
+}
+
 fn read_policy(source: cli.FileOrDash) -> Policy {
   seat_map = io.reader_or_stdin(source.path()).read_all() catch e {
-    fail Refusal { message: e.unquoted() }
+    if e.reason is not :missing { fail Refusal { message: e.unquoted() } }
+    fail Refusal {
+      message: "{source.text()}: no such file or built-in policy (see `boarding list`)",
+    }
   }
 
   policy.parse(seat_map) catch e {
@@ -47,7 +75,7 @@ fn policy_name(source: cli.FileOrDash) -> Text {
 }
 
 fn race(source: cli.FileOrDash, options: RaceOptions) -> Text {
-  chosen = read_policy(source)
+  chosen = choose_policy(source, options)
   seed = options.seed else u64(Random.below(1_000_000_000))  // This is short enough to type.
   report.render(policy_name(source), chosen, seed, contest.race(chosen, options.flights, seed))
 }
@@ -55,6 +83,7 @@ fn race(source: cli.FileOrDash, options: RaceOptions) -> Text {
 fn run(command: Command) -> Text {
   match command {
     :race(source, options) => race(source, options)
+    :list => built_in.catalog()
   }
 }
 

@@ -48,18 +48,55 @@ test "the seed that's printed repeats the contest" with scenarios {
   })
 }
 
+test "each policy that's listed can race" with scenarios {
+  with_tool(() => {
+    listed = run_command("list").stdout
+    expect listed.lines().size == 6
+    for line in listed.lines() {
+      (title, _) = line.cut(' ')
+      expect run_command("race {title} -n 2").stdout
+        .starts_with("{title} against a shuffled queue\n102 passengers in 17 rows")
+    }
+  })
+}
+
+test "only a built-in policy's cabin can be resized" with scenarios {
+  with_tool(() => {
+    expect run_command("race outside-in --rows 3 --seats 4 -n 2").stdout.lines()[1]
+      == "12 passengers in 3 rows, called in 2 groups"
+    expect run_command("race zones.txt {each("--rows", "--seats")} 3")
+      == refused("--rows and --seats are only for built-in policies")
+  })
+}
+
+test "a file with a built-in policy's title is reached by a path" with scenarios {
+  with_tool(() => {
+    write_file("steffen", "1 2")
+    expect run_command("race steffen -n 1").stdout.contains("\n102 passengers")
+    expect run_command("race ./steffen -n 1").stdout.contains("\n2 passengers")
+  })
+}
+
 test "a seat map that can't be used" with scenarios {
   with_tool(() => {
     write_file("typo.txt", "1 1\n1 l\n")
     expect run_command("race typo.txt")
       == refused("typo.txt: line 2: expected a group number such as 3, but found \"l\"")
     expect run_command("race -") == refused("standard input: the seat map has no passengers")
-    expect run_command("race absent.txt") == refused("absent.txt: no such file or folder")
+    expect run_command("race absent.txt")
+      == refused("absent.txt: no such file or built-in policy (see `boarding list`)")
   })
 }
 
 test "a command line that can't be used" with scenarios {
-  arguments = each("", "race", "race zones.txt -n 0", "race zones.txt --seed -1")
+  arguments = each(
+    "",
+    "race",
+    "race zones.txt -n 0",
+    "race zones.txt --seed -1",
+    "race steffen --rows 0",
+    "race steffen --seats 0",
+  )
   with_tool(() => {
     result = run_command(arguments)
     expect (result.exit_code, result.stdout) == (2, "")

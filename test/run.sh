@@ -24,7 +24,7 @@ expect_text out '1,000,000 flights, seed 1'
 expect_text out 'Your policy wins!'
 
 expect_exit 2 "$PROGRAM" race missing
-expect_text err 'no such file or folder'
+expect_text err 'no such file or built-in policy'
 
 expect_exit 0 "$PROGRAM" --help
 expect_text out usage

@@ -1,0 +1,56 @@
+// The policies that come with the program. Each fits a full single-aisle cabin of any shape.
+import ./policy { Group, Policy }
+
+pub type Count = Int where it >= 1, "has to be at least 1"
+
+pub data Shape { rows: Count, seats_per_row: Count }
+
+// The aisle is in the middle. If a row has an odd number of seats, the extra one is on the right.
+fn Shape.seats_on_left(self) -> Int { @seats_per_row / 2 }
+
+const zones = 4
+
+pub table BuiltIn | title: Str        | description: Str {
+  free_for_all    | "free-for-all"    | "everyone at once, just like the opponent"
+  back_to_front   | "back-to-front"   | "four zones of rows, starting at the back"
+  front_to_back   | "front-to-back"   | "four zones of rows, starting at the door"
+  outside_in      | "outside-in"      | "window seats, then middle seats, then aisle seats"
+  reverse_pyramid | "reverse-pyramid" | "diagonal bands, from the rear windows to the front aisle"
+  steffen         | "steffen"         | "one by one from the back, in every other row, windows first"
+}
+
+pub fn find(title: Str) -> BuiltIn? { BuiltIn.all.first_where(each => each.title == title) }
+
+// Rows count from 0 at the door, seats from 0 at the left window, and groups from 1.
+fn BuiltIn.group(self, shape: Shape, row: Int, seat: Int) -> Group {
+  from_back = shape.rows - 1 - row
+  zone_from_back = from_back * zones / shape.rows
+  is_on_left = seat < shape.seats_on_left()
+  from_window = if is_on_left { seat } else { shape.seats_per_row - 1 - seat }
+  1 + match self {
+    :free_for_all => 0
+    :back_to_front => zone_from_back
+    :front_to_back => row * zones / shape.rows
+    :outside_in => from_window
+    :reverse_pyramid => from_window + zone_from_back
+    :steffen => {
+      // A wave takes one seat from every other row. Four waves fill both sides' seats at one
+      // distance from the window.
+      wave = 4 * from_window + 2 * (from_back % 2) + Int(is_on_left)
+      wave * shape.rows.ceil_div(2) + from_back / 2
+    }
+  }
+}
+
+fn BuiltIn.row_groups(self, shape: Shape, row: Int) -> List<Group> {
+  List.filled_by(shape.seats_per_row, seat => @group(shape, row, seat))
+}
+
+pub fn BuiltIn.policy(self, shape: Shape) -> Policy {
+  Policy(List.filled_by(shape.rows, row => @row_groups(shape, row)))
+}
+
+// Returns a line for each built-in policy, with its title and what it does.
+pub fn catalog() -> Text {
+  BuiltIn.all.map(each => "{each.title.pad_end(16)} {each.description}\n").join("")
+}
