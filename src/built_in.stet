@@ -5,6 +5,11 @@ pub type Count = Int where it >= 1, "has to be at least 1"
 
 pub data Shape { rows: Count, seats_per_row: Count }
 
+// The default cabin has 17 rows of 6.
+pub fn Shape.or_default(rows: Count?, seats_per_row: Count?) -> Shape {
+  Shape { rows: rows else 17, seats_per_row: seats_per_row else 6 }
+}
+
 // The aisle is in the middle. If a row has an odd number of seats, the extra one is on the right.
 fn Shape.seats_on_left(self) -> Int { @seats_per_row / 2 }
 
@@ -42,12 +47,28 @@ fn BuiltIn.group(self, shape: Shape, row: Int, seat: Int) -> Group {
   }
 }
 
-fn BuiltIn.row_groups(self, shape: Shape, row: Int) -> List<Group> {
-  List.filled_by(shape.seats_per_row, seat => @group(shape, row, seat))
+fn BuiltIn.groups_by_row(self, shape: Shape) -> List<List<Group>> {
+  List.filled_by(
+    shape.rows,
+    row => List.filled_by(shape.seats_per_row, seat => @group(shape, row, seat)),
+  )
 }
 
-pub fn BuiltIn.policy(self, shape: Shape) -> Policy {
-  Policy(List.filled_by(shape.rows, row => @row_groups(shape, row)))
+pub fn BuiltIn.policy(self, shape: Shape) -> Policy { Policy(@groups_by_row(shape)) }
+
+// Writes the policy as a file would have it, for the user to read or edit.
+pub fn BuiltIn.seat_map(self, shape: Shape) -> Text {
+  rows = @groups_by_row(shape)
+  width = "{rows.flat_map(groups => groups).max() else panic("a shape has a seat")}".size
+  var text =
+    "# {@title}: {@description}\n# The front row is first. The lowest group boards first.\n"
+  for groups in rows {
+    var cells = groups.map(group => "{group}".pad_start(width))
+    cells.insert(shape.seats_on_left(), "|")
+    text.add("{cells.join(" ")}\n")
+  }
+
+  text
 }
 
 // Returns a line for each built-in policy, with its title and what it does.

@@ -1,4 +1,5 @@
 import ./contest
+import ./policy { parse }
 
 const four_rows = Shape { rows: 4, seats_per_row: 4 }
 
@@ -35,4 +36,9 @@ test "Steffen's method takes a turn for each of its twelve waves" {
 
 test "each policy is found by its title" (built_in: BuiltIn) {
   expect find(built_in.title) == built_in
+}
+
+test "a seat map reads back as the same policy" (built_in: BuiltIn, rows: Few, seats_per_row: Few) {
+  shape = Shape { rows, seats_per_row }
+  expect parse(built_in.seat_map(shape)) == built_in.policy(shape)
 }

@@ -1,4 +1,4 @@
-// boarding race POLICY | list
+// boarding race POLICY | list | show NAME
 //
 // Reads the command line and the seat map, and prints the results. No other module uses a port.
 import cli
@@ -15,10 +15,8 @@ import ./report
 // The lowest group boards first. | is the aisle, a period is an empty seat, and # starts a comment.
 type Command =
   | race(policy: cli.FileOrDash, RaceOptions)  // race a built-in policy, a file, or - for stdin
-  | list                                       // list the built-in policies
-
-const default_rows = 17
-const default_seats = 6
+  | list  // list the built-in policies
+  | show(name: Text, ShowOptions)  // print a built-in policy's seat map, to start your own from
 
 data RaceOptions {
   flights: FlightCount = 1_000_000,  // how many flights to simulate
@@ -27,7 +25,13 @@ data RaceOptions {
   seats: Count?,                     // seats in each of those rows (6 by default)
 }
 
+data ShowOptions {
+  rows: Count?,   // rows in the cabin (17 by default)
+  seats: Count?,  // seats in each row (6 by default)
+}
+
 Command is cli.Cli
+ShowOptions is cli.Cli { rows as "--rows N", seats as "--seats N" }
 
 RaceOptions is cli.Cli {
   flights as "-n --flights N", seed as "--seed SEED", rows as "--rows N", seats as "--seats N"
@@ -39,8 +43,7 @@ type Refusal { message: Text }
 // A built-in policy's title comes before a file of that name, which ./NAME still reaches.
 fn choose_policy(source: cli.FileOrDash, options: RaceOptions) -> Policy {
   if built_in.find(source.text()) is some(chosen) {
-    rows = options.rows else default_rows
-    return chosen.policy(Shape { rows, seats_per_row: options.seats else default_seats })
+    return chosen.policy(Shape.or_default(options.rows, options.seats))
   }
 
   from_file = read_policy(source)
@@ -80,10 +83,18 @@ fn race(source: cli.FileOrDash, options: RaceOptions) -> Text {
   report.render(policy_name(source), chosen, seed, contest.race(chosen, options.flights, seed))
 }
 
+fn show(name: Str, options: ShowOptions) -> Text {
+  chosen = built_in.find(name)
+    else fail Refusal { message: "{name}: no such built-in policy (see `boarding list`)" }
+
+  chosen.seat_map(Shape.or_default(options.rows, options.seats))
+}
+
 fn run(command: Command) -> Text {
   match command {
     :race(source, options) => race(source, options)
     :list => built_in.catalog()
+    :show(name, options) => show(name, options)
   }
 }
 

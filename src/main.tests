@@ -77,6 +77,23 @@ test "a file with a built-in policy's title is reached by a path" with scenarios
   })
 }
 
+test "show prints a seat map" with scenarios {
+  expected = """
+    # steffen: one by one from the back, in every other row, windows first
+    # The front row is first. The lowest group boards first.
+     4 | 10  2
+     7 | 13  5
+     3 |  9  1
+
+    """
+
+  with_tool(() => {
+    expect run_command("show steffen --rows 3 --seats 3") == CommandResult { stdout: expected }
+    expect run_command("show stefan")
+      == refused("stefan: no such built-in policy (see `boarding list`)")
+  })
+}
+
 test "a seat map that can't be used" with scenarios {
   with_tool(() => {
     write_file("typo.txt", "1 1\n1 l\n")
