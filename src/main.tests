@@ -18,6 +18,9 @@ test "a contest with no luck in it" with scenarios {
     3 passengers in 1 row, called in 2 groups
     1,200 flights, seed 18446744073709551615
 
+    Turns  your policy                   shuffled queue
+        3  ████████████████████████████  ████████████████████████████
+
     Turns to board  average  std dev  best  median  95% within  worst
     your policy        3.00     0.00     3       3           3      3
     shuffled queue     3.00     0.00     3       3           3      3

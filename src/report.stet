@@ -1,6 +1,7 @@
 // Words a contest's results for a terminal.
 import printf
 import unicode
+import ./chart
 import ./contest { Results }
 import ./policy { Policy }
 import ./times { Summary }
@@ -11,6 +12,7 @@ const shuffled_label = "shuffled queue"
 pub fn render(policy_name: Str, policy: Policy, seed: u64, results: Results) -> Text {
   sections = [
     heading(policy_name, policy, seed, results.policy.flights()),
+    chart.render(policy_label, results.policy, shuffled_label, results.shuffled),
     summary_table(results),
     win_table(results),
     conclusion(policy, results),
