@@ -18,12 +18,20 @@ pub spec fn is_in_group_order(queue: [Passenger], group_of: [Group]) -> Bool {
 }
 
 // The places in the queue that one group takes.
-type Span { start: Size, end: Size }
+type Span { group: Group, start: Size, end: Size }
 
 pub type Gate { pub readonly group_of: List<Group>, by_group: List<Passenger>, spans: List<Span> }
+  claim holds_everyone_once(@by_group, @group_of.size)
+  claim is_in_group_order(@by_group, @group_of)
+  claim every span in @spans {
+    span.start <= span.end <= @by_group.size
+      and every at in span.start..span.end { @group_of[@by_group[at]] == span.group }
+  }
 
 // Makes a gate from each passenger's group.
 pub fn Gate.new(group_of: [Group]) -> Gate {
+  claim result.group_of == group_of
+
   var by_group = List.filled_by(group_of.size, i => Passenger(i))
   by_group.sort_by(passenger => group_of[passenger])
   spans = group_spans(by_group.map(passenger => group_of[passenger]))
@@ -37,10 +45,15 @@ pub fn Gate.without_groups(passenger_count: Size) -> Gate {
 
 // Splits the list into its runs of equal groups.
 fn group_spans(groups: [Group]) -> List<Span> {
+  claim every span in result {
+    span.start <= span.end <= groups.size
+      and every at in span.start..span.end { groups[at] == span.group }
+  }
+
   var spans = List<Span>(), start: Size = 0
   for at, group in groups {
     if at + 1 == groups.size or groups[at + 1] != group {
-      spans.push(Span { start, end: at + 1 })
+      spans.push(Span { group, start, end: at + 1 })
       start = at + 1
     }
   }
@@ -48,13 +61,11 @@ fn group_spans(groups: [Group]) -> List<Span> {
   spans
 }
 
-pub fn Gate.group_count(self) -> Size { @spans.size }
-
 // Fills `queue` with a new line of passengers. What it held before makes no difference.
 pub fn Gate.line_up(self, edit rng: random.Rng, edit queue: [Passenger]) {
   require queue.size == @group_of.size
-  tested claim holds_everyone_once(queue, @group_of.size)
-  tested claim is_in_group_order(queue, @group_of)
+  claim holds_everyone_once(queue, @group_of.size)
+  claim is_in_group_order(queue, @group_of)
   claim never allocates
 
   queue.copy_from(@by_group)

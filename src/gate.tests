@@ -14,7 +14,7 @@ test "a queue has everyone once, in group order" (low_groups: List<LowGroup>, se
   queue = new_queue(gate, edit rng)
   expect queue.sorted() == List.filled_by(group_of.size, i => Passenger(i))
   expect queue.map(passenger => group_of[passenger]) == group_of.sorted()
-  expect gate.group_count() == Set.of(group_of).size
+  expect gate.spans.size == Set.of(group_of).size
 }
 
 test "groups are called by number, whatever the gaps between them" {
