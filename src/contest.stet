@@ -44,6 +44,8 @@ fn Results.add(edit self, other: Results) {
 
 // All that a flight needs. Each batch has its own, and uses it for flight after flight.
 type Airport { policy_gate: Gate, open_gate: Gate, scorer: Scorer, queue: List<Passenger> }
+  claim @policy_gate.group_of.size == @scorer.cabin.row_of.size
+  claim @open_gate.group_of.size == @scorer.cabin.row_of.size
 
 fn Airport.new(policy: Policy) -> Airport {
   passenger_count = policy.cabin.passenger_count()
