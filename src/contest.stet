@@ -20,6 +20,11 @@ pub type Results {
   pub readonly ties: Int = 0,
   pub readonly losses: Int = 0,
 }
+  // Each flight has one outcome, and one time for each side.
+  claim @policy.flights_taking.sum() == @wins + @ties + @losses
+  claim @shuffled.flights_taking.sum() == @wins + @ties + @losses
+
+spec fn Results.outcomes(self) -> Int { @wins + @ties + @losses }
 
 // Someone sits down in every turn, so no flight takes more turns than it has passengers.
 fn Results.new(passenger_count: Size) -> Results {
@@ -60,6 +65,8 @@ fn Airport.new(policy: Policy) -> Airport {
 // Boards the flights numbered first..end. Each has its own stream of random numbers, so its result
 // doesn't depend on which batch it's in.
 fn Airport.fly(edit self, seed: u64, first: Int, end: Int, edit results: Results) {
+  require first <= end
+  claim results.outcomes() == (old results).outcomes() + end - first
   claim never allocates
 
   for flight in first..end {
@@ -75,19 +82,31 @@ fn Airport.fly(edit self, seed: u64, first: Int, end: Int, edit results: Results
 
 // It can't read the clock or anything else outside, so the arguments alone decide the results.
 pub fn race(policy: Policy, flights: FlightCount, seed: u64) -> Results uses nothing {
+  claim result.outcomes() == flights
+
   airport = Airport(policy)
-  batches = min(flights, max_batches)
-  parallel.fold(
-    batches,
-    batches,
-    Results(policy.cabin.passenger_count()),
-    (edit results, batch) => {
-      var own = copy airport
-      first = batch_start(flights, batches, batch)
-      own.fly(seed, first, batch_start(flights, batches, batch + 1), edit results)
-    },
-    (edit results, take later) => results.add(later),
-  )
+  batch_count = min(flights, max_batches)
+  batches = parallel.filled_by(batch_count, batch => {
+    first = batch_start(flights, batch_count, batch)
+    fly_batch(airport, seed, first, batch_start(flights, batch_count, batch + 1))
+  })
+
+  var total = Results(policy.cabin.passenger_count())
+  for batch, results in batches {
+    invariant total.outcomes() == batch_start(flights, batch_count, batch)
+
+    total.add(results)
+  }
+
+  total
+}
+
+fn fly_batch(take airport: Airport, seed: u64, first: Int, end: Int) -> Results {
+  claim result.outcomes() == end - first
+
+  var results = Results(airport.queue.size)
+  airport.fly(seed, first, end, edit results)
+  results
 }
 
 // Returns the number of a batch's first flight. Where the flights don't divide evenly, the first

@@ -5,13 +5,20 @@
 pub type Times { pub readonly flights_taking: List<Int> }
 
 pub fn Times.new(max_turns: Size) -> Times {
+  claim result.flights_taking.sum() == 0
+
   Times { flights_taking: List.filled(max_turns + 1, 0) }
 }
 
-pub fn Times.record(edit self, turns: Size) { @flights_taking[turns] += 1 }
+pub fn Times.record(edit self, turns: Size) {
+  claim @flights_taking.sum() == (old @flights_taking).sum() + 1
+
+  @flights_taking[turns] += 1
+}
 
 pub fn Times.add(edit self, other: Times) {
   require other.flights_taking.size == @flights_taking.size
+  claim @flights_taking.sum() == (old @flights_taking).sum() + other.flights_taking.sum()
 
   for turns, flights in other.flights_taking { @flights_taking[turns] += flights }
 }
