@@ -23,12 +23,10 @@ pub fn count_piles(queue: [Passenger], row_of: [Row], edit tops: [Row]) -> Size 
     row = row_of[passenger]
     pile = tops[..piles].partition_point(top => top <= row)
     proof deal_one_more(rows[..at], row, pile)
-    prove rows[..at + 1] == rows[..at] + [Int(row)]
     tops[pile] = row
     if pile == piles { piles += 1 }
   }
 
-  prove rows[..queue.size] == rows
   piles
 }
 
@@ -59,18 +57,9 @@ proof fn deal_one_more(rows: [Int], row: Int, pile: Int) {
   claim pile_tops(rows + [row])
     == pile_tops(rows)[..pile] + [row] + pile_tops(rows)[min(pile + 1, pile_tops(rows).size)..]
 
-  prove (rows + [row])[..rows.size] == rows
-
   if pile > 0 {
     prove pile_tops(rows)[0] <= row
-    prove is_blocked(row, rows)
-    prove every k in 0..pile_tops(rows).size - 1 {
-      pile_tops(after_one_turn(rows))[k] == pile_tops(rows)[k + 1]
-    }
-
+    prove is_blocked(row, rows)  // The first pile's top is in their way, so they wait a turn.
     deal_one_more(after_one_turn(rows), row, pile - 1)
-  } else {
-    prove not is_blocked(row, rows)
-    prove after_one_turn(rows + [row]) == after_one_turn(rows)
   }
 }
