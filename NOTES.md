@@ -2,7 +2,7 @@
 
 ## Open questions
 - The spec gives no upper limit on a cabin or on the number of flights, so there's none. A cabin
-  that doesn't fit in memory ends the program.
+  that doesn't fit in memory ends the program. A million seats need up to 1.4 GB.
 
 ## Rules that must always hold
 1. Every queue holds each passenger exactly once.
@@ -14,3 +14,21 @@
 6. The same seed gives me the same contest, however many cores my machine has.
 7. A flight allocates no memory, and a million flights of about a hundred passengers take seconds
    at most.
+
+## Other rules
+- A flight is won by the side that takes fewer turns. The contest has a winner only if wins and
+  losses differ by more than three times the square root of their sum, and is otherwise too close to
+  call.
+- With one seed, all policies for the same cabin meet the same shuffled queues.
+- A group is a whole number from 0 to 2^63 - 1, and gaps between groups mean nothing. A seed is from
+  0 to 2^64 - 1.
+- In a seat map, `#` starts a comment and blank lines are skipped. A row of empty seats counts as a
+  row, and a map with no passengers is refused.
+- A built-in policy's title comes before a file of the same name, which `./NAME` still reaches.
+- `--rows` and `--seats` are refused with a seat map, since the map is the cabin.
+- A built-in cabin has one aisle, with the extra seat of an odd row on its right.
+- The standard deviation divides by the number of flights. The median and "95% within" are the fewest
+  turns in which at least that share of the flights had boarded.
+- A share is only shown as 0.0% or 100.0% if it's exactly that.
+- The histograms share one scale and have at most 30 lines, so a line may cover several turns. A dot
+  marks flights that are too few to draw.
