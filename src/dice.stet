@@ -1,0 +1,204 @@
+// The random numbers of 32 flights at once, one flight in each lane of a vector.
+//
+// A seed has to give the contest that it always has. So each lane makes exactly the picks that
+// `random.stream(seed, flight)` makes in `shuffle`, by a cheaper route to the same numbers.
+import hint
+import masks
+import cpu/simd512
+
+pub const lanes = 32
+
+pub const max_places = 1024
+pub type PlaceCount = Int where 0 <= it <= max_places
+pub type Place = u16 where it < max_places
+
+// A 64-bit number for each lane, as four limbs of 16 bits, lowest first.
+type Words = [[u16; lanes]; 4]
+
+const zeros: Words = [[u16(0); lanes]; 4]
+
+// xoshiro256** has four words, a, b, c and d, and its output depends on b alone. Where a' is the
+// next value of a, and sum is a' ^ a.rotate_left(45), its step comes down to three rules:
+//
+//     b''  = b ^ (b << 17) ^ a'
+//     a'   = a.rotate_left(45) ^ sum
+//     sum' = sum ^ b'
+//
+// So b is kept for the coming draw, and the other three words for the draw after it.
+type State { b: Words, next_b: Words, a: Words, sum: Words }
+
+// About once in 2^57 picks, `shuffle` throws a draw away to stay fair, and takes another. A lane
+// can't do that by itself. Its bit is set in `out_of_step`, and its picks are no longer its
+// flight's.
+pub type Dice { state: State, pub readonly out_of_step: u32 = 0 }
+
+// Makes the dice of the flights from `first_flight` on.
+pub simd fn Dice.new(seed: u64, first_flight: u64) -> Dice {
+  simd512.enable()
+  var b = [u64(0); lanes], next_b = [u64(0); lanes], next_a = [u64(0); lanes], sum = [u64(0); lanes]
+  start = seed +% first_flight *% 4 *% golden_step
+  for lane in 0..lanes {
+    at = start +% u64(lane) *% (4 *% golden_step)
+    a = split_mix(at +% golden_step)
+    b[lane] = split_mix(at +% 2 *% golden_step)
+    next_b[lane] = a ^ b[lane] ^ split_mix(at +% 3 *% golden_step)
+    next_a[lane] = a ^ b[lane] ^ split_mix(at +% 4 *% golden_step)
+    sum[lane] = next_a[lane] ^ next_b[lane] ^ a.rotate_left(45)
+  }
+
+  Dice { state: State { b: limbs(b), next_b: limbs(next_b), a: limbs(next_a), sum: limbs(sum) } }
+}
+
+// SplitMix64 scrambles a counter that starts at the seed, and goes up by this step. Each flight is
+// seeded with the next four of its numbers.
+const golden_step: u64 = 0x9e37_79b9_7f4a_7c15
+
+inline fn split_mix(counter: u64) -> u64 {
+  var z = (counter ^ (counter >> 30)) *% 0xbf58_476d_1ce4_e5b9
+  z = (z ^ (z >> 27)) *% 0x94d0_49bb_1331_11eb
+  z ^ (z >> 31)
+}
+
+inline fn limbs(numbers: [u64; lanes]) -> Words {
+  var words = zeros
+  for limb in 0..4 {
+    for lane in 0..lanes { words[limb][lane] = u16.wrap(numbers[lane] >> (16 * limb)) }
+  }
+
+  words
+}
+
+// Draws the picks that shuffle `size` places. For each place from the last down to 1, `visit` gets
+// the place that each lane swaps it with, which is that one or an earlier one.
+pub inline fn Dice.each_pick(edit self, size: PlaceCount, visit: fn(Place, [Place; lanes])) {
+  var b = zeros, next_b = zeros, a = zeros, sum = zeros
+  copy_words(@state.b, edit b)
+  copy_words(@state.next_b, edit next_b)
+  copy_words(@state.a, edit a)
+  copy_words(@state.sum, edit sum)
+
+  // Two draws at a time let the two values of b stay where they are, and need only one new sum.
+  var left = size
+  while left > 2 {
+    @pick(b, left, visit)
+    advance_b(edit b, a)
+    advance_a(edit a, sum, zeros)
+    @pick(next_b, left - 1, visit)
+    advance_b(edit next_b, a)
+    advance_a(edit a, sum, b)
+    mix_in(edit sum, b, next_b)
+    left -= 2
+  }
+
+  if left == 2 {
+    @pick(b, left, visit)
+    advance_b(edit b, a)
+    advance_a(edit a, sum, zeros)
+    mix_in(edit sum, b, zeros)
+    copy_words(next_b, edit @state.b)
+    copy_words(b, edit @state.next_b)
+  } else {
+    copy_words(b, edit @state.b)
+    copy_words(next_b, edit @state.next_b)
+  }
+
+  copy_words(a, edit @state.a)
+  copy_words(sum, edit @state.sum)
+}
+
+// The compiler would skip a plain copy, and then store the whole state at every step. Copied a lane
+// at a time, it stays in registers.
+inline fn copy_words(from: Words, edit to: Words) {
+  for limb in 0..4 {
+    for lane in 0..lanes { to[limb][lane] = from[limb][lane] }
+  }
+}
+
+inline fn advance_b(edit b: Words, a: Words) {
+  var shifted = zeros  // by 17
+  for lane in 0..lanes { shifted[1][lane] = b[0][lane] <<% 1 }
+  for limb in 2..4 {
+    for lane in 0..lanes {
+      shifted[limb][lane] = (b[limb - 1][lane] <<% 1) | (b[limb - 2][lane] >> 15)
+    }
+  }
+
+  mix_in(edit b, shifted, a)
+}
+
+// The sum is given in two parts.
+inline fn advance_a(edit a: Words, sum: Words, rest_of_sum: Words) {
+  var rotated = zeros  // by 45
+  for limb in 0..4 {
+    for lane in 0..lanes {
+      rotated[limb][lane] = (a[(limb + 2) % 4][lane] <<% 13) | (a[(limb + 1) % 4][lane] >> 3)
+    }
+  }
+
+  mix_in(edit rotated, sum, rest_of_sum)
+  copy_words(rotated, edit a)
+}
+
+inline fn mix_in(edit words: Words, first: Words, second: Words) {
+  for limb in 0..4 {
+    for lane in 0..lanes { words[limb][lane] ^= first[limb][lane] ^ second[limb][lane] }
+  }
+}
+
+// A draw is `(b * 5).rotate_left(7) * 9`. That's b times this, plus less than 9 * 128.
+const scramble = 5 * 128 * 9
+
+// Turns each lane's draw into a pick for the last of `size` places, which is the whole part of
+// `size * draw / 2^64`.
+inline fn Dice.pick(edit self, b: Words, size: PlaceCount, visit: fn(Place, [Place; lanes])) {
+  // `top` falls short of `draw / 2^48` by less than 1 + scramble / 2^16, which is under 9/8. That
+  // only matters if the product is just below a whole number. A draw that has to be thrown away
+  // also has such a product, or a whole one.
+  choices = u16(size)
+  slack = choices + choices / 8 + 1
+  var picks = [Place(0); lanes], fractions = [u16(0); lanes]
+  for lane in 0..lanes {
+    top = b[3][lane] *% scramble +% high_half(b[2][lane], scramble)
+    picks[lane] = Place(high_half(top, choices))
+    fractions[lane] = top *% choices
+  }
+
+  in_doubt = masks.bitmask_x32(lane => fractions[lane] +% slack <= slack)
+  if in_doubt != 0 {
+    hint.cold_path()
+    @correct(b, choices, in_doubt, edit picks)
+  }
+
+  visit(Place(size - 1), picks)
+}
+
+inline fn high_half(x: u16, y: u16) -> u16 { u16((u32(x) * u32(y)) >> 16) }
+
+// Picks again for the lanes that are in doubt, from all 64 bits of their draws.
+inline fn Dice.correct(
+  edit self,
+  b: Words,
+  choices: u64,
+  in_doubt: u32,
+  edit picks: [Place; lanes],
+) {
+  // Reading single lanes of b, or of a plain copy, would keep it out of registers in the hot loop.
+  var flipped = zeros
+  for limb in 0..4 {
+    for lane in 0..lanes { flipped[limb][lane] = ~b[limb][lane] }
+  }
+
+  var left = in_doubt
+  while left != 0 {
+    lane = left.trailing_zeros()
+    left &= left - 1
+    var whole_b: u64 = 0
+    for limb in 0..4 { whole_b |= u64(~flipped[limb][lane]) << (16 * limb) }
+    draw = (whole_b *% 5).rotate_left(7) *% 9
+    picks[lane] = Place(draw.mul_high(choices))
+
+    // The first test follows from the second, and saves its division.
+    fraction = draw *% choices
+    if fraction < choices and fraction < (0 -% choices) % choices { @out_of_step |= u32(1) << lane }
+  }
+}
