@@ -1,0 +1,49 @@
+// A fleet is 64 flights that board side by side, one in each lane of a vector of bytes.
+import ./cabin { Cabin }
+import ./dice { Dice }
+
+pub const size = 2 * dice.lanes
+
+// A row's number, if rows that have no passengers aren't counted. Rows block each other just as
+// their ranks do.
+pub type Rank = u8
+
+// This is kept back from the ranks, and is beyond them all.
+pub const nobody: Rank = 255
+
+// Holds a rank for each flight. A fleet's queues are a list of these, one for each place in line.
+pub type Ranks = [Rank; size]
+
+// The first has the dice for the first half of the lanes.
+pub type FleetDice = [Dice; 2]
+
+pub fn new_dice(seed: u64, first_flight: Int) -> FleetDice {
+  require first_flight >= 0
+
+  [Dice(seed, u64(first_flight)), Dice(seed, u64(first_flight) + dice.lanes)]
+}
+
+// Returns each passenger's rank, or none if the cabin has too many passengers or rows for a fleet.
+pub fn rank_passengers(cabin: Cabin) -> List<Rank>? {
+  if cabin.passenger_count() > dice.max_places { return none }
+
+  var rank_of = List<Rank>(), rank: Rank = 0
+  for passenger, row in cabin.row_of {
+    if passenger > 0 and row != cabin.row_of[passenger - 1] { rank += 1 }
+    if rank == nobody { return none }
+    rank_of.push(rank)
+  }
+
+  rank_of
+}
+
+test "empty rows have no rank" {
+  expect rank_passengers(Cabin([0, 2, 0, 0, 1, 2])) == [0, 0, 1, 2, 2]
+}
+
+test "a fleet takes up to 1,024 passengers, in up to 255 rows" {
+  expect rank_passengers(Cabin([1024])) is not none
+  expect rank_passengers(Cabin([1025])) is none
+  expect rank_passengers(Cabin(List.filled(255, Size(1))))?.last() == 254
+  expect rank_passengers(Cabin(List.filled(256, Size(1)))) is none
+}
