@@ -14,6 +14,9 @@ pub const nobody: Rank = 255
 // Holds a rank for each flight. A fleet's queues are a list of these, one for each place in line.
 pub type Ranks = [Rank; size]
 
+// How many turns each flight took to board.
+pub type Turns = [u16; size]
+
 // The first has the dice for the first half of the lanes.
 pub type FleetDice = [Dice; 2]
 
