@@ -2,7 +2,9 @@
 import parallel
 import random
 import ./cabin { Passenger }
+import ./fleet
 import ./gate { Gate }
+import ./hub { FleetTimes, Hub }
 import ./policy { Policy }
 import ./scorer { Scorer }
 import ./times { Times }
@@ -37,6 +39,14 @@ fn Results.record(edit self, policy_turns: Size, shuffled_turns: Size) {
   @wins += Int(policy_turns < shuffled_turns)
   @ties += Int(policy_turns == shuffled_turns)
   @losses += Int(policy_turns > shuffled_turns)
+}
+
+// Records the first `count` flights of a fleet.
+fn Results.record_fleet(edit self, times: FleetTimes, count: Size) {
+  require count <= fleet.size
+  claim @outcomes() == (old self).outcomes() + count
+
+  for lane in 0..count { @record(times.policy[lane], times.shuffled[lane]) }
 }
 
 fn Results.add(edit self, other: Results) {
@@ -80,15 +90,45 @@ fn Airport.fly(edit self, seed: u64, first: Int, end: Int, edit results: Results
   }
 }
 
+// Gives the same results as `fly`, but boards a fleet at a time.
+fn Airport.fly_fleets(
+  edit self,
+  edit fleet_hub: Hub,
+  seed: u64,
+  first: Int,
+  end: Int,
+  edit results: Results,
+) {
+  require first <= end
+  claim results.outcomes() == (old results).outcomes() + end - first
+  claim never allocates
+
+  var next = first
+  while next < end {
+    invariant results.outcomes() == (old results).outcomes() + next - first
+
+    count = min(end - next, fleet.size)
+    match fleet_hub.fly(seed, next) {
+      some(times) => results.record_fleet(times, count)
+      none => @fly(seed, next, next + count, edit results)
+    }
+
+    next += count
+  }
+}
+
 // It can't read the clock or anything else outside, so the arguments alone decide the results.
 pub fn race(policy: Policy, flights: FlightCount, seed: u64) -> Results uses nothing {
   claim result.outcomes() == flights
+  tested claim same as plain_race
 
   airport = Airport(policy)
-  batch_count = min(flights, max_batches)
+  fleet_hub = hub.for_cabin(policy.cabin, airport.policy_gate, airport.open_gate)
+  flights_at_once = if fleet_hub is none { 1 } else { fleet.size }
+  batch_count = min(flights.ceil_div(flights_at_once), max_batches)
   batches = parallel.filled_by(batch_count, batch => {
     first = batch_start(flights, batch_count, batch)
-    fly_batch(airport, seed, first, batch_start(flights, batch_count, batch + 1))
+    fly_batch(airport, fleet_hub, seed, first, batch_start(flights, batch_count, batch + 1))
   })
 
   var total = Results(policy.cabin.passenger_count())
@@ -101,11 +141,29 @@ pub fn race(policy: Policy, flights: FlightCount, seed: u64) -> Results uses not
   total
 }
 
-fn fly_batch(take airport: Airport, seed: u64, first: Int, end: Int) -> Results {
+// The same contest, a flight at a time and on one core.
+fn plain_race(policy: Policy, flights: FlightCount, seed: u64) -> Results {
+  var airport = Airport(policy), results = Results(policy.cabin.passenger_count())
+  airport.fly(seed, 0, flights, edit results)
+  results
+}
+
+fn fly_batch(
+  take airport: Airport,
+  take fleet_hub: Hub?,
+  seed: u64,
+  first: Int,
+  end: Int,
+) -> Results {
   claim result.outcomes() == end - first
 
   var results = Results(airport.queue.size)
-  airport.fly(seed, first, end, edit results)
+  if edit fleet_hub is some(own_hub) {
+    airport.fly_fleets(edit own_hub, seed, first, end, edit results)
+  } else {
+    airport.fly(seed, first, end, edit results)
+  }
+
   results
 }
 

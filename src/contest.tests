@@ -5,7 +5,7 @@ type LowGroup = Int where 0 <= it < 4
 type SmallRow = List<LowGroup> where it.size <= 4
 type SmallMap = List<SmallRow> where it.size <= 5
 
-// This goes past max_batches, so that batches have one flight, several, and uneven numbers.
+// This goes past two fleets, so that there are several batches, of even and uneven sizes.
 type FewFlights = Int where 1 <= it <= 150
 
 data Seat { row: Size, group: Int }
@@ -48,10 +48,32 @@ test "a contest equals a slow one on one core" (map: SmallMap, flights: FewFligh
   expect_same_as_slow_contest(map.map(row => row.map(group => Group(group))), flights, seed)
 }
 
-test "so does one in a full-sized cabin, with each of the scorer's methods" {
-  rows =
-    List.filled_by(each(17, 40, 80, 90), row => List.filled_by(6, seat => Group((row + seat) % 3)))
+test "so does one in a full-sized cabin, or one with too many passengers for a fleet" {
+  rows = List.filled_by(
+    each(17, 40, 80, 90, 171),
+    row => List.filled_by(6, seat => Group((row + seat) % 3)),
+  )
   expect_same_as_slow_contest(rows, 5, u64.max_value())
+}
+
+test "so does one that's too large for a fleet, in batches of one flight and of two" {
+  expect_same_as_slow_contest(List.filled_by(256, row => [Group(row % 3)]), max_batches + 1, 1)
+}
+
+test "so does one whose batches have more than one fleet" {
+  expect_same_as_slow_contest([[1, 2], [1], [2, 1]], max_batches * fleet.size + 10, 1)
+}
+
+// With this seed, flight 5's first draw is 0, which a fair pick among six has to throw away. The
+// same draw is flight 40's with the second seed, and so in the other half of the fleet.
+test "so does one in which a flight's dice fall out of step" {
+  seed = u64(0x673b_8a0f_0f99_5632) -% each(u64(0), 35) *% 4 *% 0x9e37_79b9_7f4a_7c15
+  policy = Policy([[1, 2], [2, 1], [1, 1]])
+  airport = Airport(policy)
+  var fleet_hub = hub.for_cabin(policy.cabin, airport.policy_gate, airport.open_gate)
+    else panic("the cabin is small")
+  expect fleet_hub.fly(seed, 0) is none
+  expect_same_as_slow_contest([[1, 2], [2, 1], [1, 1]], 100, seed)
 }
 
 test "another seed gives another contest" {

@@ -20,7 +20,11 @@ pub spec fn is_in_group_order(queue: [Passenger], group_of: [Group]) -> Bool {
 // The places in the queue that one group takes.
 pub data Span { group: Group, start: Size, end: Size }
 
-pub type Gate { pub readonly group_of: List<Group>, pub readonly by_group: List<Passenger>, pub readonly spans: List<Span> }
+pub type Gate {
+  pub readonly group_of: List<Group>,
+  pub readonly by_group: List<Passenger>,
+  pub readonly spans: List<Span>,
+}
   claim holds_everyone_once(@by_group, @group_of.size)
   claim is_in_group_order(@by_group, @group_of)
   claim every span in @spans {

@@ -3,8 +3,8 @@ import random
 import ./fleet { Rank, Ranks, Turns }
 import ./slow_cabin { simulate_boarding }
 
-// Gives each lane another order of these passengers. The even lanes start from the best order and the
-// odd ones from the worst, and each lane has more of its line shuffled than the one before.
+// Gives each lane another order of these passengers. The even lanes start from the best order and
+// the odd ones from the worst, and each lane has more of its line shuffled than the one before.
 pub fn varied_queues(ranks: [Rank], seed: u64) -> List<Ranks> {
   var queues = List.filled(ranks.size, [Rank(0); fleet.size]), rng = random.new(seed)
   for lane in 0..fleet.size {
