@@ -4,10 +4,13 @@ import cpu/simd512
 import ./dice { Dice, PlaceCount, max_places }
 import ./fleet { FleetDice, Rank, Ranks }
 import ./gate { Gate }
+import ./tracing { Roster }
 
-// A group's places in the queue begin at `start`. `ranks` has its passengers before they're
-// shuffled.
-type Call { start: Size, ranks: List<Rank> } where ranks.size <= max_places
+// A group's passengers, ready for the shuffle that suits their number.
+type Members = alone(Rank) | few(Roster) | many(List<Rank>)
+
+// A group, and the places in the queue that it takes.
+type Call { start: Size, end: Size, members: Members }
 
 // Scratch space for a shuffle. With eight lanes at each place, an address takes no arithmetic.
 type Benches = [[[Rank; 8]; max_places]; dice.lanes / 8]
@@ -17,12 +20,17 @@ pub type FleetGate { calls: List<Call>, benches: Box<Benches> }
 pub fn FleetGate.new(gate: Gate, rank_of: [Rank]) -> FleetGate {
   require rank_of.size <= max_places
 
-  calls = gate.spans.map(span => Call {
-    start: span.start,
-    ranks: gate.by_group[span.start..span.end].map(passenger => rank_of[passenger]),
+  ranks = gate.by_group.map(passenger => rank_of[passenger])
+  calls = gate.spans.map(span => {
+    Call { start: span.start, end: span.end, members: members_of(ranks[span.start..span.end]) }
   })
 
   FleetGate { calls, benches: Box.of([[[Rank(0); 8]; max_places]; dice.lanes / 8]) }
+}
+
+fn members_of(ranks: [Rank]) -> Members {
+  if ranks is [only] { return :alone(only) }
+  if ranks.size <= tracing.max_size { :few(Roster(ranks)) } else { :many(ranks) }
 }
 
 // Fills `queues` with a new line for each flight. What it held before makes no difference.
@@ -30,14 +38,13 @@ pub fn FleetGate.line_up(edit self, edit both_dice: FleetDice, edit queues: [Ran
   claim never allocates
 
   for call in @calls {
-    edit places = queues[call.start..call.start + call.ranks.size]
-    if call.ranks is [only] {
-      places[0] = [only; fleet.size]
-      continue
-    }
-
-    for half in 0..2 {
-      shuffle_by_swaps(call.ranks, edit both_dice[half], half, edit @benches, edit places)
+    edit places = queues[call.start..call.end]
+    match call.members {
+      :alone(rank) => places[0] = [rank; fleet.size]
+      :few(roster) => roster.shuffle(edit both_dice, edit places)
+      :many(ranks) => for half in 0..2 {
+        shuffle_by_swaps(ranks, edit both_dice[half], half, edit @benches, edit places)
+      }
     }
   }
 }

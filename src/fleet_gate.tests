@@ -28,6 +28,11 @@ test "each lane has its flight's queue" (groups: FewGroups, seed: u64, first_fli
   expect_same_queues_as_gate(groups.map(group => Group(group)), rank_of, seed, first_flight)
 }
 
+test "so it does on each side of every size at which the shuffle changes" {
+  size = each(8, 64, 128, tracing.max_size) + each(-1, 0, 1)
+  expect_same_queues_as_gate(List.filled(size, Group(0)), List.filled_by(size, i => Rank(i)), 1, 0)
+}
+
 test "so it does with one group of the largest size" {
   rank_of = List.filled_by(max_places, i => Rank(i % 255))
   expect_same_queues_as_gate(List.filled(max_places, Group(0)), rank_of, 1, 0)
