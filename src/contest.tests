@@ -50,7 +50,7 @@ test "a contest equals a slow one on one core" (map: SmallMap, flights: FewFligh
 
 test "so does one in a full-sized cabin, or one with too many passengers for a fleet" {
   rows = List.filled_by(
-    each(17, 40, 80, 90, 171),
+    each(17, 25, 33, 40, 80, 90, 171),
     row => List.filled_by(6, seat => Group((row + seat) % 3)),
   )
   expect_same_as_slow_contest(rows, 5, u64.max_value())
