@@ -115,7 +115,8 @@ inline fn copy_words(from: Words, edit to: Words) {
 }
 
 inline fn advance_b(edit b: Words, a: Words) {
-  var shifted = zeros  // by 17
+  // This is b << 17. If it started as `zeros`, the compiler would keep it in memory.
+  var shifted = [[u16(0); lanes]; 4]
   for lane in 0..lanes { shifted[1][lane] = b[0][lane] <<% 1 }
   for limb in 2..4 {
     for lane in 0..lanes {
@@ -126,9 +127,9 @@ inline fn advance_b(edit b: Words, a: Words) {
   mix_in(edit b, shifted, a)
 }
 
-// The sum is given in two parts.
+// The sum is given in two parts, which are mixed in together.
 inline fn advance_a(edit a: Words, sum: Words, rest_of_sum: Words) {
-  var rotated = zeros  // by 45
+  var rotated = zeros  // by 45 bits
   for limb in 0..4 {
     for lane in 0..lanes {
       rotated[limb][lane] = (a[(limb + 2) % 4][lane] <<% 13) | (a[(limb + 1) % 4][lane] >> 3)
@@ -148,25 +149,37 @@ inline fn mix_in(edit words: Words, first: Words, second: Words) {
 // A draw is `(b * 5).rotate_left(7) * 9`. That's b times this, plus less than 9 * 128.
 const scramble = 5 * 128 * 9
 
+type Choices = u16 where it <= max_places
+
+// What a pick among some number of choices needs. Each is there twice, because a load can repeat 32
+// bits across a vector for free, and not 16.
+type Factors { choices: [Choices; 2], negated: [u16; 2], slack: [u16; 2] }
+
+const factor_table: List<Factors> = List.filled_by(max_places + 1, choices => Factors {
+  choices: [Choices(choices); 2],
+  negated: [u16.wrap(-choices); 2],
+  slack: [u16(choices + choices / 8 + 1); 2],
+})
+
 // Turns each lane's draw into a pick for the last of `size` places, which is the whole part of
 // `size * draw / 2^64`.
 inline fn Dice.pick(edit self, b: Words, size: PlaceCount, visit: fn(Place, [Place; lanes])) {
   // `top` falls short of `draw / 2^48` by less than 1 + scramble / 2^16, which is under 9/8. That
-  // only matters if the product is just below a whole number. A draw that has to be thrown away
-  // also has such a product, or a whole one.
-  choices = u16(size)
-  slack = choices + choices / 8 + 1
-  var picks = [Place(0); lanes], fractions = [u16(0); lanes]
+  // only matters if its product leaves a small gap to the next whole number. A draw that has to be
+  // thrown away leaves a small gap too, or none.
+  factors = factor_table[size]
+  var picks = [Place(0); lanes], gaps = [u16(0); lanes], slack = [u16(0); lanes]
   for lane in 0..lanes {
     top = b[3][lane] *% scramble +% high_half(b[2][lane], scramble)
-    picks[lane] = Place(high_half(top, choices))
-    fractions[lane] = top *% choices
+    picks[lane] = Place(high_half(top, factors.choices[lane % 2]))
+    gaps[lane] = top *% factors.negated[lane % 2]
+    slack[lane] = factors.slack[lane % 2]
   }
 
-  in_doubt = masks.bitmask_x32(lane => fractions[lane] +% slack <= slack)
+  in_doubt = masks.bitmask_x32(lane => gaps[lane] <= slack[lane])
   if in_doubt != 0 {
     hint.cold_path()
-    @correct(b, choices, in_doubt, edit picks)
+    @correct(b, u64(size), in_doubt, edit picks)
   }
 
   visit(Place(size - 1), picks)
