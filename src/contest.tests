@@ -64,6 +64,10 @@ test "so does one whose batches have more than one fleet" {
   expect_same_as_slow_contest([[1, 2], [1], [2, 1]], max_batches * fleet.size + 10, 1)
 }
 
+test "so does one whose policy leaves nothing to chance, or only one thing" {
+  expect_same_as_slow_contest([[5, 5, 1], [2, 4], [3, each(Group(3), 4)]], 70, 1)
+}
+
 // With this seed, flight 5's first draw is 0, which a fair pick among six has to throw away. The
 // same draw is flight 40's with the second seed, and so in the other half of the fleet.
 test "so does one in which a flight's dice fall out of step" {

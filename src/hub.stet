@@ -4,13 +4,18 @@ import ./fleet_counts { RowCounts }
 import ./fleet_gate { FleetGate }
 import ./fleet_piles
 import ./gate { Gate }
-import ./cabin { Cabin }
+import ./patience
+import ./cabin { Cabin, Row }
 
 pub data FleetTimes { policy: Turns, shuffled: Turns }
 
+// A policy that leaves nothing to chance is only timed once. It draws last, so skipping its draws
+// changes nothing else.
+type PolicySide = fixed(Turns) | drawn(FleetGate)
+
 // All that a fleet needs, which is used for one fleet after another.
 pub type Hub {
-  policy_gate: FleetGate,
+  policy_side: PolicySide,
   open_gate: FleetGate,
   queues: List<Ranks>,
   row_counts: RowCounts?,
@@ -20,11 +25,25 @@ pub type Hub {
 pub fn for_cabin(cabin: Cabin, policy_gate: Gate, open_gate: Gate) -> Hub? {
   rank_of = try fleet.rank_passengers(cabin)
   Hub {
-    policy_gate: FleetGate(policy_gate, rank_of),
+    policy_side: match fixed_turns(cabin, policy_gate) {
+      some(turns) => :fixed([u16(turns); fleet.size])
+      none => :drawn(FleetGate(policy_gate, rank_of))
+    },
     open_gate: FleetGate(open_gate, rank_of),
     row_counts: fleet_counts.for_ranks(rank_of),
     queues: List.filled(rank_of.size, [Rank(0); fleet.size]),
   }
+}
+
+// If no group has passengers from two rows, all of the gate's queues take this many turns.
+fn fixed_turns(cabin: Cabin, gate: Gate) -> Size? {
+  for span in gate.spans {
+    rows = gate.by_group[span.start..span.end].map(passenger => cabin.row_of[passenger])
+    if rows.min() != rows.max() { return none }
+  }
+
+  var tops = List.filled(cabin.passenger_count(), Row(0))
+  patience.count_piles(gate.by_group, cabin.row_of, edit tops)
 }
 
 // Boards the fleet that begins with this flight. Returns none in the very rare case that a flight's
@@ -35,8 +54,14 @@ pub fn Hub.fly(edit self, seed: u64, first_flight: Int) -> FleetTimes? {
   var both_dice = fleet.new_dice(seed, first_flight)
   @open_gate.line_up(edit both_dice, edit @queues)
   shuffled = @turns()
-  @policy_gate.line_up(edit both_dice, edit @queues)
-  policy = @turns()
+  policy = match edit @policy_side {
+    :fixed(turns) => turns
+    :drawn(policy_gate) => {
+      policy_gate.line_up(edit both_dice, edit @queues)
+      @turns()
+    }
+  }
+
   if both_dice.any(half => half.out_of_step != 0) { return none }
 
   FleetTimes { policy, shuffled }
