@@ -49,6 +49,10 @@ fn Results.record_fleet(edit self, times: FleetTimes, count: Size) {
   for lane in 0..count { @record(times.policy[lane], times.shuffled[lane]) }
 }
 
+fn Results.trimmed(self) -> Results {
+  Results { ..self, policy: @policy.trimmed(), shuffled: @shuffled.trimmed() }
+}
+
 fn Results.add(edit self, other: Results) {
   @policy.add(other.policy)
   @shuffled.add(other.shuffled)
@@ -123,12 +127,11 @@ pub fn race(policy: Policy, flights: FlightCount, seed: u64) -> Results uses not
   tested claim same as plain_race
 
   airport = Airport(policy)
-  fleet_hub = hub.for_cabin(policy.cabin, airport.policy_gate, airport.open_gate)
-  flights_at_once = if fleet_hub is none { 1 } else { fleet.size }
+  flights_at_once = if fleet.rank_passengers(policy.cabin) is none { 1 } else { fleet.size }
   batch_count = min(flights.ceil_div(flights_at_once), max_batches)
   batches = parallel.filled_by(batch_count, batch => {
     first = batch_start(flights, batch_count, batch)
-    fly_batch(airport, fleet_hub, seed, first, batch_start(flights, batch_count, batch + 1))
+    fly_batch(airport, seed, first, batch_start(flights, batch_count, batch + 1))
   })
 
   var total = Results(policy.cabin.passenger_count())
@@ -148,23 +151,18 @@ fn plain_race(policy: Policy, flights: FlightCount, seed: u64) -> Results {
   results
 }
 
-fn fly_batch(
-  take airport: Airport,
-  take fleet_hub: Hub?,
-  seed: u64,
-  first: Int,
-  end: Int,
-) -> Results {
+fn fly_batch(take airport: Airport, seed: u64, first: Int, end: Int) -> Results {
   claim result.outcomes() == end - first
 
   var results = Results(airport.queue.size)
-  if edit fleet_hub is some(own_hub) {
-    airport.fly_fleets(edit own_hub, seed, first, end, edit results)
-  } else {
-    airport.fly(seed, first, end, edit results)
+  var fleet_hub = hub.for_cabin(airport.scorer.cabin, airport.policy_gate, airport.open_gate)
+  match edit fleet_hub {
+    some(own_hub) => airport.fly_fleets(edit own_hub, seed, first, end, edit results)
+    none => airport.fly(seed, first, end, edit results)
   }
 
-  results
+  // Every batch's results are kept until the last batch is done.
+  results.trimmed()
 }
 
 // Returns the number of a batch's first flight. Where the flights don't divide evenly, the first

@@ -12,7 +12,7 @@ type Members = alone(Rank) | few(Roster) | many(List<Rank>)
 // A group, and the places in the queue that it takes.
 type Call { start: Size, end: Size, members: Members }
 
-pub type FleetGate { calls: List<Call>, benches: Benches }
+pub type FleetGate { calls: List<Call> }
 
 pub fn FleetGate.new(gate: Gate, rank_of: [Rank]) -> FleetGate {
   require rank_of.size <= max_places
@@ -22,7 +22,7 @@ pub fn FleetGate.new(gate: Gate, rank_of: [Rank]) -> FleetGate {
     Call { start: span.start, end: span.end, members: members_of(ranks[span.start..span.end]) }
   })
 
-  FleetGate { calls, benches: Benches() }
+  FleetGate { calls }
 }
 
 fn members_of(ranks: [Rank]) -> Members {
@@ -30,8 +30,18 @@ fn members_of(ranks: [Rank]) -> Members {
   if ranks.size <= tracing.max_size { :few(Roster(ranks)) } else { :many(ranks) }
 }
 
+// Returns the scratch space that a cabin's gates need, if any.
+pub fn benches_for(passenger_count: Size) -> Benches? {
+  if passenger_count > tracing.max_size { Benches() } else { none }
+}
+
 // Fills `queues` with a new line for each flight. What it held before makes no difference.
-pub fn FleetGate.line_up(edit self, edit both_dice: FleetDice, edit queues: [Ranks]) {
+pub fn FleetGate.line_up(
+  self,
+  edit both_dice: FleetDice,
+  edit benches: Benches?,
+  edit queues: [Ranks],
+) {
   claim never allocates
 
   for call in @calls {
@@ -39,7 +49,10 @@ pub fn FleetGate.line_up(edit self, edit both_dice: FleetDice, edit queues: [Ran
     match call.members {
       :alone(rank) => places[0] = [rank; fleet.size]
       :few(roster) => roster.shuffle(edit both_dice, edit places)
-      :many(ranks) => @benches.shuffle(ranks, edit both_dice, edit places)
+      :many(ranks) => {
+        edit scratch = benches else panic("a cabin with a large group has benches")
+        scratch.shuffle(ranks, edit both_dice, edit places)
+      }
     }
   }
 }

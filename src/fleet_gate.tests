@@ -9,12 +9,13 @@ type FewGroups = List<LowGroup> where it.size <= 40
 // Lines up twice, so that anything left over from the first time would show.
 fn expect_same_queues_as_gate(group_of: [Group], rank_of: [Rank], seed: u64, first_flight: Int) {
   plain = Gate(group_of)
-  var fast = FleetGate(plain, rank_of), both_dice = fleet.new_dice(seed, first_flight)
+  fast = FleetGate(plain, rank_of)
+  var both_dice = fleet.new_dice(seed, first_flight), benches = benches_for(group_of.size)
   var rngs = List.filled_by(fleet.size, lane => random.stream(seed, first_flight + lane))
   var queues = List.filled(group_of.size, [Rank(0); fleet.size])
   var queue = List.filled(group_of.size, Passenger(0))
   for _ in 0..2 {
-    fast.line_up(edit both_dice, edit queues)
+    fast.line_up(edit both_dice, edit benches, edit queues)
     for lane in 0..fleet.size {
       plain.line_up(edit rngs[lane], edit queue)
       expect queues.map(ranks => ranks[lane]) == queue.map(passenger => rank_of[passenger])

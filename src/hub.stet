@@ -1,11 +1,12 @@
 // Boards a whole fleet of flights: both sides' queues, and their times.
+import ./cabin { Cabin, Row }
 import ./fleet { Rank, Ranks, Turns }
 import ./fleet_counts { RowCounts }
 import ./fleet_gate { FleetGate }
 import ./fleet_piles
 import ./gate { Gate }
 import ./patience
-import ./cabin { Cabin, Row }
+import ./swapping { Benches }
 
 pub data FleetTimes { policy: Turns, shuffled: Turns }
 
@@ -17,8 +18,9 @@ type PolicySide = fixed(Turns) | drawn(FleetGate)
 pub type Hub {
   policy_side: PolicySide,
   open_gate: FleetGate,
-  queues: List<Ranks>,
   row_counts: RowCounts?,
+  benches: Benches?,
+  queues: List<Ranks>,
 }
 
 // Returns none if the cabin is too large for a fleet.
@@ -31,6 +33,7 @@ pub fn for_cabin(cabin: Cabin, policy_gate: Gate, open_gate: Gate) -> Hub? {
     },
     open_gate: FleetGate(open_gate, rank_of),
     row_counts: fleet_counts.for_ranks(rank_of),
+    benches: fleet_gate.benches_for(rank_of.size),
     queues: List.filled(rank_of.size, [Rank(0); fleet.size]),
   }
 }
@@ -52,12 +55,12 @@ pub fn Hub.fly(edit self, seed: u64, first_flight: Int) -> FleetTimes? {
   claim never allocates
 
   var both_dice = fleet.new_dice(seed, first_flight)
-  @open_gate.line_up(edit both_dice, edit @queues)
+  @open_gate.line_up(edit both_dice, edit @benches, edit @queues)
   shuffled = @turns()
   policy = match edit @policy_side {
     :fixed(turns) => turns
     :drawn(policy_gate) => {
-      policy_gate.line_up(edit both_dice, edit @queues)
+      policy_gate.line_up(edit both_dice, edit @benches, edit @queues)
       @turns()
     }
   }

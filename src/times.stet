@@ -16,8 +16,22 @@ pub fn Times.record(edit self, turns: Size) {
   @flights_taking[turns] += 1
 }
 
+// Returns the same times in less memory, with no room for a flight that's slower than all of them.
+pub fn Times.trimmed(self) -> Times {
+  claim result.flights_taking.sum() == @flights_taking.sum()
+
+  var end = @flights_taking.size
+  while end > 0 and @flights_taking[end - 1] == 0 {
+    invariant @flights_taking[..end].sum() == @flights_taking.sum()
+
+    end -= 1
+  }
+
+  Times { flights_taking: copy @flights_taking[..end] }
+}
+
 pub fn Times.add(edit self, other: Times) {
-  require other.flights_taking.size == @flights_taking.size
+  require other.flights_taking.size <= @flights_taking.size
   claim @flights_taking.sum() == (old @flights_taking).sum() + other.flights_taking.sum()
 
   for turns, flights in other.flights_taking { @flights_taking[turns] += flights }

@@ -41,3 +41,12 @@ test "adding two parts is the same as recording both" (first: List<Turns>, secon
   times.add(times_of(second))
   expect times == times_of(first + second)
 }
+
+test "trimming a part loses nothing" (first: List<Turns>, second: List<Turns>) {
+  trimmed = times_of(second).trimmed()
+  expect trimmed.flights_taking.last() != 0
+
+  var times = times_of(first)
+  times.add(trimmed)
+  expect times == times_of(first + second)
+}
