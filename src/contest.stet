@@ -28,8 +28,9 @@ pub type Results {
 
 spec fn Results.outcomes(self) -> Int { @wins + @ties + @losses }
 
-// Someone sits down in every turn, so no flight takes more turns than it has passengers.
-fn Results.new(passenger_count: Size) -> Results {
+// Someone sits down in every turn, so no flight takes more turns than it has passengers. This is
+// inline for the prover, which otherwise can't assume that the lists fit in memory.
+inline fn Results.new(passenger_count: Size) -> Results {
   Results { policy: Times(passenger_count), shuffled: Times(passenger_count) }
 }
 
