@@ -2,7 +2,6 @@
 //
 // A seed has to give the contest that it always has. So each lane makes exactly the picks that
 // `random.stream(seed, flight)` makes in `shuffle`, by a cheaper route to the same numbers.
-import hint
 import masks
 import cpu/simd512
 
@@ -27,8 +26,8 @@ const zeros: Words = [[u16(0); lanes]; 4]
 // So b is kept for the coming draw, and the other three words for the draw after it.
 type State { b: Words, next_b: Words, a: Words, sum: Words }
 
-// About once in 2^57 picks, `shuffle` throws a draw away to stay fair, and takes another. A lane
-// can't do that by itself. Its bit is set in `out_of_step`, and its picks are no longer its
+// Less than once in 2^54 picks, `shuffle` throws a draw away to stay fair, and takes another. A
+// lane can't do that by itself. Its bit is set in `out_of_step`, and its picks are no longer its
 // flight's.
 pub type Dice { state: State, pub readonly out_of_step: u32 = 0 }
 
@@ -151,14 +150,16 @@ const scramble = 5 * 128 * 9
 
 type Choices = u16 where it <= max_places
 
-// What a pick among some number of choices needs. Each is there twice, because a load can repeat 32
-// bits across a vector for free, and not 16.
-type Factors { choices: [Choices; 2], negated: [u16; 2], slack: [u16; 2] }
+// What a pick among some number of choices needs. Three are there twice, because a load can repeat
+// 32 bits across a vector for free, and not 16. A draw is thrown away if the low 64 bits of its
+// product are below 2^64 % choices.
+type Factors { choices: [Choices; 2], negated: [u16; 2], slack: [u16; 2], rejected_below: u32 }
 
 const factor_table: List<Factors> = List.filled_by(max_places + 1, choices => Factors {
   choices: [Choices(choices); 2],
   negated: [u16.wrap(-choices); 2],
   slack: [u16(choices + choices / 8 + 1); 2],
+  rejected_below: if choices == 0 { 0 } else { u32((0 -% u64(choices)) % u64(choices)) },
 })
 
 // Turns each lane's draw into a pick for the last of `size` places, which is the whole part of
@@ -177,10 +178,7 @@ inline fn Dice.pick(edit self, b: Words, size: PlaceCount, visit: fn(Place, [Pla
   }
 
   in_doubt = masks.bitmask_x32(lane => gaps[lane] <= slack[lane])
-  if in_doubt != 0 {
-    hint.cold_path()
-    @correct(b, u64(size), in_doubt, edit picks)
-  }
+  if in_doubt != 0 { @correct(b, u64(size), in_doubt, edit picks) }
 
   visit(Place(size - 1), picks)
 }
@@ -209,9 +207,8 @@ inline fn Dice.correct(
     for limb in 0..4 { whole_b |= u64(~flipped[limb][lane]) << (16 * limb) }
     draw = (whole_b *% 5).rotate_left(7) *% 9
     picks[lane] = Place(draw.mul_high(choices))
-
-    // The first test follows from the second, and saves its division.
-    fraction = draw *% choices
-    if fraction < choices and fraction < (0 -% choices) % choices { @out_of_step |= u32(1) << lane }
+    if draw *% choices < factor_table[Int(choices)].rejected_below {
+      @out_of_step |= u32(1) << lane
+    }
   }
 }
