@@ -157,12 +157,15 @@ fn fly_batch(take airport: Airport, seed: u64, first: Int, end: Int) -> Results 
 
   var results = Results(airport.queue.size)
   var fleet_hub = hub.for_cabin(airport.scorer.cabin, airport.policy_gate, airport.open_gate)
-  match edit fleet_hub {
-    some(own_hub) => airport.fly_fleets(edit own_hub, seed, first, end, edit results)
-    none => airport.fly(seed, first, end, edit results)
+  edit own_hub = fleet_hub else {
+    airport.fly(seed, first, end, edit results)
+    return results
   }
 
-  // Every batch's results are kept until the last batch is done.
+  airport.fly_fleets(edit own_hub, seed, first, end, edit results)
+
+  // Every batch's results are kept until the last batch is done. A huge cabin's aren't trimmed,
+  // since their zeros take no memory until they're copied.
   results.trimmed()
 }
 
