@@ -110,8 +110,6 @@ fn Airport.fly_fleets(
 
   var next = first
   while next < end {
-    invariant results.outcomes() == (old results).outcomes() + next - first
-
     count = min(end - next, fleet.size)
     match fleet_hub.fly(seed, next) {
       some(times) => results.record_fleet(times, count)

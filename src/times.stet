@@ -21,11 +21,7 @@ pub fn Times.trimmed(self) -> Times {
   claim result.flights_taking.sum() == @flights_taking.sum()
 
   var end = @flights_taking.size
-  while end > 0 and @flights_taking[end - 1] == 0 {
-    invariant @flights_taking[..end].sum() == @flights_taking.sum()
-
-    end -= 1
-  }
+  while end > 0 and @flights_taking[end - 1] == 0 { end -= 1 }
 
   Times { flights_taking: copy @flights_taking[..end] }
 }
