@@ -11,7 +11,8 @@
    complete shuffle of the same passengers.
 4. A queue's score is the number of turns that it would take if I played it out turn by turn.
 5. Every flight counts once, as a win, a tie or a loss, and the results describe all of them.
-6. The same seed gives me the same contest, however many cores my machine has.
+6. The same seed gives me the same contest, whatever processor my machine has, however many cores,
+   and in later versions too.
 7. A flight allocates no memory, and a million flights of about a hundred passengers take seconds
    at most.
 

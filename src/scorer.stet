@@ -1,4 +1,4 @@
-// Times queues, by the fastest method that suits the cabin's size.
+// Times one queue at a time, by the fastest method that suits the cabin's size.
 import ./aisle { rows_of, turns_to_board }
 import ./cabin { Cabin, Passenger, Row }
 import ./gate { holds_everyone_once }

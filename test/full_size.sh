@@ -7,7 +7,7 @@ fail() {
   exit 1
 }
 
-# A million flights of 102 passengers take about one second of processor time.
+# A million flights of 102 passengers take about a tenth of a second of processor time.
 timeout 20 "$PROGRAM" race back-to-front --seed 1 > first || fail "a million flights failed or were slow"
 grep -q '^1,000,000 flights, seed 1$' first || fail "the default isn't a million flights"
 
