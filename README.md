@@ -100,5 +100,6 @@ other outside state.
 - Whole contests match the plain path's, and a slow one that plays out each flight, down to each win
   and each count.
 - Every order that the groups allow comes up about equally often at the plain gate.
-- A seed gives the same output again, on one core as on several, and as it did before the tuning.
+- A seed gives the same output again, on one core as on several, and as it did before the tuning. So it
+  does in the builds without AVX-512 and without vectors (test/processors.sh).
 - Reading seat maps, the built-in policies, the statistics, the chart and the report.

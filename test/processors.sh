@@ -1,0 +1,38 @@
+#!/bin/sh
+# A seed has to give the same contest on any processor. A program holds several versions of its
+# vector code, and a machine runs only the widest that it can, so this builds the narrower ones too.
+set -eu
+
+project=$(cd "$(dirname "$0")/.." && pwd)
+here=$(pwd)
+
+build() {
+  name=$1
+  shift
+  (cd "$project" && stet build "$@" -o "$here/$name") > log 2>&1 || { cat log; exit 1; }
+}
+
+build widest
+build no-avx512 --no-avx512
+build no-vectors --dev
+
+PROGRAM=$here/no-avx512 sh "$project/test/evening.sh"
+
+expect_same_contest() {
+  ./widest race "$@" > expected
+  for other in no-avx512 no-vectors; do
+    "./$other" race "$@" > actual
+    diff expected actual || { echo "race $* differs in the build with $other"; exit 1; }
+  done
+}
+
+# These are on each side of every size at which the shuffle or the timing changes its method.
+for shape in 1x1 2x1 7x1 4x2 9x7 8x8 13x5 17x7 18x7 9x8 16x8 43x3 25x7 26x7 32x6 193x1 33x7 34x7 \
+  255x4 128x8 1x1024; do
+  for policy in free-for-all reverse-pyramid; do
+    expect_same_contest "$policy" --rows "${shape%x*}" --seats "${shape#*x}" -n 1000 --seed 6
+  done
+done
+
+# With this seed, flight 5 has to throw a draw away (see src/contest.tests).
+expect_same_contest outside-in --rows 3 --seats 2 -n 100 --seed $((0x673b8a0f0f995632))
