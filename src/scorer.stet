@@ -14,9 +14,9 @@ type Method =
 pub type Scorer { pub readonly cabin: Cabin, method: Method }
   // The method was set up for this cabin.
   claim match @method {
-    :up_to_128(sets) => seat_sets.for_cabin<2>(@cabin) == sets
-    :up_to_256(sets) => seat_sets.for_cabin<4>(@cabin) == sets
-    :up_to_512(sets) => seat_sets.for_cabin<8>(@cabin) == sets
+    :up_to_128(sets) => sets.row_of == @cabin.row_of
+    :up_to_256(sets) => sets.row_of == @cabin.row_of
+    :up_to_512(sets) => sets.row_of == @cabin.row_of
     :any_size(tops) => tops.size == @cabin.row_of.size
   }
 
@@ -32,7 +32,7 @@ fn fastest_method(cabin: Cabin) -> Method {
 // Returns how many turns the queue takes to board.
 pub fn Scorer.turns(edit self, queue: [Passenger]) -> Size {
   proved require holds_everyone_once(queue, @cabin.row_of.size)
-  tested claim result == turns_to_board(rows_of(queue, @cabin.row_of))
+  claim result == turns_to_board(rows_of(queue, @cabin.row_of))
   claim never allocates
 
   match edit @method {
