@@ -57,3 +57,12 @@ pub proof fn more_rows_allow_more(rows: [Int], near: Int, far: Int) {
 pub proof fn one_row_adds_its_own(rows: [Int], row: Int) {
   claim longest_chain(rows, row + 1) <= longest_chain(rows, row) + rows.count(other => other == row)
 }
+
+pub proof fn one_more(rows: [Int], row: Int, limit: Int) {
+  claim longest_chain(rows + [row], limit)
+    == if row < limit {
+      max(longest_chain(rows, limit), longest_chain(rows, row + 1) + 1)
+    } else {
+      longest_chain(rows, limit)
+    }
+}

@@ -14,6 +14,13 @@ pub const nobody: Rank = 255
 // Holds a rank for each flight. A fleet's queues are a list of these, one for each place in line.
 pub type Ranks = [Rank; size]
 
+// One flight's queue.
+pub spec fn queue_in(queues: [Ranks], lane: Int) -> [Int] {
+  require 0 <= lane < size
+
+  queues.map(ranks => Int(ranks[lane]))
+}
+
 // How many turns each flight took to board.
 pub type Turns = [u16; size]
 
