@@ -66,3 +66,8 @@ pub proof fn one_more(rows: [Int], row: Int, limit: Int) {
       longest_chain(rows, limit)
     }
 }
+
+pub proof fn empty_rows_add_nothing(rows: [Int], near: Int, far: Int) {
+  require near <= far, every row in rows { row < near }
+  claim longest_chain(rows, near) == longest_chain(rows, far)
+}

@@ -15,10 +15,10 @@ pub const nobody: Rank = 255
 pub type Ranks = [Rank; size]
 
 // One flight's queue.
-pub spec fn queue_in(queues: [Ranks], lane: Int) -> [Int] {
+pub spec fn queue_in(queues: [Ranks], lane: Int) -> [Rank] {
   require 0 <= lane < size
 
-  queues.map(ranks => Int(ranks[lane]))
+  queues.map(ranks => ranks[lane])
 }
 
 // How many turns each flight took to board.
