@@ -1,7 +1,8 @@
 // Lines passengers up: group by group, and in a random order within each group.
-import random
+import random { Rng }
 import ./cabin { Passenger }
 import ./policy { Group }
+import ./shuffles { after_shuffle, shuffled }
 
 // Each of the passengers 0..count is in the queue exactly once, and nobody else is.
 pub spec fn holds_everyone_once(queue: [Passenger], count: Int) -> Bool {
@@ -20,6 +21,30 @@ pub spec fn is_in_group_order(queue: [Passenger], group_of: [Group]) -> Bool {
 // The places in the queue that one group takes.
 pub data Span { group: Group, start: Size, end: Size }
 
+// The spans take the places up to `end` in turn, with none left out.
+pub spec fn fill_places(spans: [Span], end: Int) -> Bool {
+  (spans.last()?.end else 0) == end and every i, span in spans {
+    span.start < span.end <= end and span.start == if i == 0 { 0 } else { spans[i - 1].end }
+  }
+}
+
+// Shuffles each span's items, one span after another.
+pub spec fn lined_up<T: Exact>(items: [T], spans: [Span], rng: Rng) -> [T] {
+  decreases spans.size
+
+  span = spans.last() else return []
+  earlier = spans[..spans.size - 1]
+  if not span.start <= span.end <= items.size { return [] }
+  lined_up(items, earlier, rng) + shuffled(items[span.start..span.end], after_spans(earlier, rng))
+}
+
+pub spec fn after_spans(spans: [Span], rng: Rng) -> Rng {
+  decreases spans.size
+
+  span = spans.last() else return rng
+  after_shuffle(after_spans(spans[..spans.size - 1], rng), span.end - span.start)
+}
+
 pub type Gate {
   pub readonly group_of: List<Group>,
   pub readonly by_group: List<Passenger>,
@@ -31,6 +56,46 @@ pub type Gate {
     span.start <= span.end <= @by_group.size
       and every at in span.start..span.end { @group_of[@by_group[at]] == span.group }
   }
+  // Everyone is in a span, and no group is split over two, so a shuffle leaves nobody out.
+  claim fill_places(@spans, @by_group.size)
+  claim every i in 1..@spans.size { @spans[i - 1].group < @spans[i].group }
+
+// The queue that these random numbers give.
+pub spec fn Gate.queue(self, rng: Rng) -> [Passenger] { lined_up(@by_group, @spans, rng) }
+
+// Whatever the random numbers are, a queue holds everyone once and is in group order.
+pub proof fn every_queue_is_legal(gate: Gate, rng: Rng) {
+  claim holds_everyone_once(gate.queue(rng), gate.group_of.size)
+  claim is_in_group_order(gate.queue(rng), gate.group_of)
+
+  prove gate.spans[..gate.spans.size] == gate.spans
+    and gate.by_group[..gate.by_group.size] == gate.by_group
+
+  places_keep_their_groups(gate, gate.spans.size, rng)
+  prove is_permutation(gate.queue(rng), gate.by_group)
+}
+
+proof fn places_keep_their_groups(gate: Gate, called: Int, rng: Rng) {
+  decreases called
+  require 0 <= called <= gate.spans.size
+
+  queue = lined_up(gate.by_group, gate.spans[..called], rng)
+  end = if called == 0 { 0 } else { gate.spans[called - 1].end }
+  claim queue.size == end and is_permutation(queue, gate.by_group[..end])
+  claim every at, passenger in queue {
+    gate.group_of.get(passenger) == gate.group_of[gate.by_group[at]]
+  }
+
+  if called > 0 {
+    span = gate.spans[called - 1]
+    members = gate.by_group[span.start..span.end]
+    order = shuffled(members, after_spans(gate.spans[..called - 1], rng))
+    places_keep_their_groups(gate, called - 1, rng)
+    prove queue == lined_up(gate.by_group, gate.spans[..called - 1], rng) + order
+    prove gate.by_group[..end] == gate.by_group[..span.start] + members
+    permutation_all(order, members, passenger => gate.group_of.get(passenger) == span.group)
+  }
+}
 
 // Makes a gate from each passenger's group.
 pub fn Gate.new(group_of: [Group]) -> Gate {
@@ -44,6 +109,8 @@ pub fn Gate.new(group_of: [Group]) -> Gate {
 
 // Makes a gate that calls everyone at once, so that its queues are completely shuffled.
 pub fn Gate.without_groups(passenger_count: Size) -> Gate {
+  claim result.group_of.size == passenger_count and result.spans.size <= 1
+
   Gate(List.filled(passenger_count, Group(0)))
 }
 
@@ -54,8 +121,19 @@ fn group_spans(groups: [Group]) -> List<Span> {
       and every at in span.start..span.end { groups[at] == span.group }
   }
 
+  claim fill_places(result, groups.size)
+  claim every i in 1..result.size { result[i - 1].group != result[i].group }
+
   var spans = List<Span>(), start: Size = 0
   for at, group in groups {
+    invariant fill_places(spans, start) and start <= at
+    invariant start == at or at < groups.size
+    invariant if at < groups.size {
+      every earlier in start..at { groups[earlier] == groups[at] }
+    }
+
+    invariant if spans.last() is some(span) and start < groups.size { span.group != groups[start] }
+
     if at + 1 == groups.size or groups[at + 1] != group {
       spans.push(Span { group, start, end: at + 1 })
       start = at + 1
@@ -66,14 +144,24 @@ fn group_spans(groups: [Group]) -> List<Span> {
 }
 
 // Fills `queue` with a new line of passengers. What it held before makes no difference.
-pub fn Gate.line_up(self, edit rng: random.Rng, edit queue: [Passenger]) {
+pub fn Gate.line_up(self, edit rng: Rng, edit queue: [Passenger]) {
   require queue.size == @group_of.size
   claim holds_everyone_once(queue, @group_of.size)
   claim is_in_group_order(queue, @group_of)
+  claim queue == @queue(old rng) and rng == after_spans(@spans, old rng)
   claim never allocates
 
+  proof every_queue_is_legal(self, rng)
   queue.copy_from(@by_group)
-  for span in @spans {
+  for called, span in @spans {
+    spec done = if called == 0 { 0 } else { @spans[called - 1].end }
+
+    invariant queue[..done] == lined_up(@by_group, @spans[..called], old rng)
+    invariant queue[done..] == @by_group[done..]
+    invariant rng == after_spans(@spans[..called], old rng)
+
+    prove queue[span.start..span.end] == @by_group[span.start..span.end]
+    proof shuffles.matches_library(queue[span.start..span.end], rng)
     if span.end - span.start > 1 { rng.shuffle(edit queue[span.start..span.end]) }
   }
 }
