@@ -118,7 +118,7 @@ pub spec fn Dice.has_rolled(self, before: Dice, size: Int) -> Bool {
 
 // Draws the picks that shuffle `size` places. For each place from the last down to 1, `visit` gets
 // the place that each lane swaps it with, which is that one or an earlier one.
-pub inline fn Dice.each_pick(edit self, size: PlaceCount, visit: fn(Place, [Place; lanes])) {
+pub inline fn Dice.each_pick(edit self, size: PlaceCount, visit: fn(Int, [Place; lanes])) {
   claim @has_rolled(old self, size)
 
   spec start = @state
@@ -148,10 +148,10 @@ pub inline fn Dice.each_pick(edit self, size: PlaceCount, visit: fn(Place, [Plac
         and whole(next_b, lane) == start.die(lane).after(size - left + 1).b
     }
 
-    visit(Place(left - 1), @pick(b, left))
+    visit(left - 1, @pick(b, left))
     advance_b(edit b, a)
     advance_a(edit a, sum, zeros)
-    visit(Place(left - 2), @pick(next_b, left - 1))
+    visit(left - 2, @pick(next_b, left - 1))
     advance_b(edit next_b, a)
     advance_a(edit a, sum, b)
     mix_in(edit sum, b, next_b)
@@ -164,7 +164,7 @@ pub inline fn Dice.each_pick(edit self, size: PlaceCount, visit: fn(Place, [Plac
 
   spec before = State { b, next_b, a, sum }
   if left == 2 {
-    visit(Place(left - 1), @pick(b, left))
+    visit(left - 1, @pick(b, left))
     advance_b(edit b, a)
     advance_a(edit a, sum, zeros)
     mix_in(edit sum, b, zeros)

@@ -1,4 +1,5 @@
 // A fleet is 64 flights that board side by side, one in each lane of a vector of bytes.
+import random { apply_swaps }
 import ./cabin { Cabin }
 import ./dice { Dice }
 
@@ -26,6 +27,26 @@ pub type Turns = [u16; size]
 
 // The first has the dice for the first half of the lanes.
 pub type FleetDice = [Dice; 2]
+
+// The picks that a flight is about to make for a group of `count`.
+pub spec fn picks_in(both_dice: FleetDice, lane: Int, count: Int) -> [Int] {
+  require 0 <= lane < size
+
+  both_dice[lane / dice.lanes].picks(lane % dice.lanes, count)
+}
+
+// Each flight has these ranks in the order that its picks give, and its dice have moved on.
+pub spec fn is_shuffle(
+  places: [Ranks],
+  ranks: [Rank],
+  before: FleetDice,
+  after: FleetDice,
+) -> Bool {
+  (every half in 0..2 { after[half].has_rolled(before[half], ranks.size) })
+    and every lane in 0..size {
+      queue_in(places, lane) == apply_swaps(ranks, picks_in(before, lane, ranks.size))
+    }
+}
 
 pub fn new_dice(seed: u64, first_flight: Int) -> FleetDice {
   require first_flight >= 0

@@ -11,6 +11,7 @@ type Members = alone(Rank) | few(Roster) | many(List<Rank>)
 
 // A group, and the places in the queue that it takes.
 type Call { start: Size, end: Size, members: Members }
+  claim if @members is :few(roster) { roster.ranks.size == @end - @start }
 
 pub type FleetGate { calls: List<Call> }
 
