@@ -48,6 +48,15 @@ pub spec fn is_shuffle(
     }
 }
 
+// Only the lanes of this half have changed.
+pub spec fn keeps_other_half(places: [Ranks], before: [Ranks], half: Int) -> Bool {
+  places.size == before.size and every place, row in places {
+    every lane in 0..size {
+      lane / dice.lanes == half or row[lane] == before[place][lane]
+    }
+  }
+}
+
 pub fn new_dice(seed: u64, first_flight: Int) -> FleetDice {
   require first_flight >= 0
 

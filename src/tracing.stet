@@ -10,7 +10,7 @@ import random { apply_swaps, are_valid_swaps }
 import cpu/simd512
 import ./dice
 import ./shuffles
-import ./fleet { FleetDice, Rank, Ranks, is_shuffle, picks_in, queue_in }
+import ./fleet { FleetDice, Rank, Ranks, is_shuffle, keeps_other_half, picks_in, queue_in }
 
 // Beyond this size, swapping is faster.
 pub const max_size = 192

@@ -12,14 +12,6 @@ spec fn has_picks(places: [Places], half_dice: dice.Dice, half: Int, first: Int)
   }
 }
 
-spec fn keeps_other_half(places: [Places], before: [Places], half: Int) -> Bool {
-  places.size == before.size and every place, row in places {
-    every lane in 0..fleet.size {
-      lane / dice.lanes == half or row[lane] == before[place][lane]
-    }
-  }
-}
-
 // Where whoever ends at `place` was, when the places before `end` had yet to be swapped.
 spec fn origin_of(picks: [Places], lane: Int, place: Int, end: Int) -> Int {
   decreases end
