@@ -1,6 +1,6 @@
 // A fleet is 64 flights that board side by side, one in each lane of a vector of bytes.
-import random { apply_swaps }
-import ./cabin { Cabin }
+import random { Rng, apply_swaps }
+import ./cabin { Cabin, Passenger }
 import ./dice { Dice }
 
 pub const size = 2 * dice.lanes
@@ -22,11 +22,26 @@ pub spec fn queue_in(queues: [Ranks], lane: Int) -> [Rank] {
   queues.map(ranks => ranks[lane])
 }
 
+pub spec fn ranks_of(queue: [Passenger], rank_of: [Rank]) -> [Rank] {
+  queue.map(passenger => rank_of.get(passenger) else 0)
+}
+
 // How many turns each flight took to board.
 pub type Turns = [u16; size]
 
 // The first has the dice for the first half of the lanes.
 pub type FleetDice = [Dice; 2]
+
+pub spec fn is_in_step(both_dice: FleetDice) -> Bool {
+  both_dice.all(half => half.out_of_step == 0)
+}
+
+// The library's generator that a flight's dice stand for.
+pub spec fn rng_in(both_dice: FleetDice, lane: Int) -> Rng {
+  require 0 <= lane < size
+
+  both_dice[lane / dice.lanes].rngs[lane % dice.lanes]
+}
 
 // The picks that a flight is about to make for a group of `count`.
 pub spec fn picks_in(both_dice: FleetDice, lane: Int, count: Int) -> [Int] {
@@ -59,6 +74,9 @@ pub spec fn keeps_other_half(places: [Ranks], before: [Ranks], half: Int) -> Boo
 
 pub fn new_dice(seed: u64, first_flight: Int) -> FleetDice {
   require first_flight >= 0
+  claim every lane in 0..size {
+    rng_in(result, lane) == dice.stream_for(seed, first_flight + lane)
+  }
 
   [Dice(seed, u64(first_flight)), Dice(seed, u64(first_flight) + dice.lanes)]
 }
