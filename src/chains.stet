@@ -2,6 +2,9 @@
 // aisle.stet, this is only for claims to refer to.
 import ./aisle { after_one_turn, turns_to_board }
 
+// A limit that leaves nobody out, since a row is a Size.
+pub const beyond_all_rows = (1 << 56) + 1
+
 // The longest non-decreasing run that can be picked from the rows that are before `limit`. It
 // either leaves the last passenger out, or ends with them.
 pub spec fn longest_chain(rows: [Int], limit: Int) -> Int {

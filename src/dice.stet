@@ -7,7 +7,7 @@ part proofs/dice
 import masks
 import random { Rng, is_unbiased_draw, scale_to_range }
 import cpu/simd512
-import ./shuffles { after_shuffle, picks_for }
+import ./shuffles { after_shuffle, picks_for, stream_for }
 
 pub const lanes = 32
 
@@ -42,11 +42,6 @@ pub type Dice {
   claim if @out_of_step == 0 {
     every lane, rng in @rngs { @state.die(lane) == Die.of(rng) }
   }
-
-// The last fleet's spare lanes may have numbers that no flight can have.
-pub spec fn stream_for(seed: u64, flight: Int) -> Rng {
-  random.stream(seed, Int.wrap(u64.wrap(flight)))
-}
 
 // Makes the dice of the flights from `first_flight` on.
 pub simd fn Dice.new(seed: u64, first_flight: u64) -> Dice {

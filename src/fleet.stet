@@ -1,7 +1,8 @@
 // A fleet is 64 flights that board side by side, one in each lane of a vector of bytes.
 import random { Rng, apply_swaps }
-import ./cabin { Cabin, Passenger }
+import ./cabin { Cabin, Passenger, Row }
 import ./dice { Dice }
+import ./shuffles { stream_for }
 
 pub const size = 2 * dice.lanes
 
@@ -75,18 +76,31 @@ pub spec fn keeps_other_half(places: [Ranks], before: [Ranks], half: Int) -> Boo
 pub fn new_dice(seed: u64, first_flight: Int) -> FleetDice {
   require first_flight >= 0
   claim every lane in 0..size {
-    rng_in(result, lane) == dice.stream_for(seed, first_flight + lane)
+    rng_in(result, lane) == stream_for(seed, first_flight + lane)
   }
 
   [Dice(seed, u64(first_flight)), Dice(seed, u64(first_flight) + dice.lanes)]
 }
 
+// The ranks put every two passengers in the order that their rows do.
+pub spec fn are_ranks_for(rank_of: [Rank], row_of: [Row]) -> Bool {
+  rank_of.size == row_of.size and every one, rank in rank_of {
+    rank < nobody and every other in 0..rank_of.size {
+      (rank_of[other] <= rank) == (row_of[other] <= row_of[one])
+    }
+  }
+}
+
 // Returns each passenger's rank, or none if the cabin has too many passengers or rows for a fleet.
 pub fn rank_passengers(cabin: Cabin) -> List<Rank>? {
+  claim if result is some(rank_of) { are_ranks_for(rank_of, cabin.row_of) }
+
   if cabin.passenger_count() > dice.max_places { return none }
 
   var rank_of = List<Rank>(), rank: Rank = 0
   for passenger, row in cabin.row_of {
+    invariant are_ranks_for(rank_of, cabin.row_of[..passenger]) and rank == (rank_of.last() else 0)
+
     if passenger > 0 and row != cabin.row_of[passenger - 1] { rank += 1 }
     if rank == nobody { return none }
     rank_of.push(rank)

@@ -1,11 +1,18 @@
 // Boards a whole fleet of flights: both sides' queues, and their times.
-import ./cabin { Cabin, Row }
-import ./fleet { Rank, Ranks, Turns }
+part proofs/hub
+
+import random { Rng }
+import ./aisle { rows_of, turns_to_board }
+import ./cabin { Cabin, Passenger, Row }
+import ./chains { beyond_all_rows, longest_chain }
+import ./fleet { Rank, Ranks, Turns, are_ranks_for, nobody, queue_in, ranks_of }
 import ./fleet_counts { RowCounts }
 import ./fleet_gate { FleetGate }
 import ./fleet_piles
-import ./gate { Gate }
+import ./flights { Flight, Setup }
+import ./gate { Gate, Span, after_spans, every_queue_is_legal, lined_up }
 import ./patience
+import ./shuffles { stream_for }
 import ./swapping { Benches }
 
 pub data FleetTimes { policy: Turns, shuffled: Turns }
@@ -21,10 +28,26 @@ pub type Hub {
   row_counts: RowCounts?,
   benches: Benches?,
   queues: List<Ranks>,
+  pub readonly setup: ProofOnly<Setup>,
+  rank_of: ProofOnly<List<Rank>>,
 }
+  // Each part was made for this cabin and these gates.
+  claim are_ranks_for(@rank_of, @setup.row_of) and @queues.size == @rank_of.size
+  claim stands_for(@open_gate, @setup.open_gate, @rank_of)
+  claim match @policy_side {
+    :fixed(turns) => every each in turns { always_takes(@setup.policy_gate, @setup.row_of, each) }
+    :drawn(policy_gate) => stands_for(policy_gate, @setup.policy_gate, @rank_of)
+  }
+  claim if @row_counts is some(row_counts) { row_counts.rank_of == @rank_of }
 
 // Returns none if the cabin is too large for a fleet.
 pub fn for_cabin(cabin: Cabin, policy_gate: Gate, open_gate: Gate) -> Hub? {
+  proved require policy_gate.group_of.size == cabin.row_of.size
+  proved require open_gate.group_of.size == cabin.row_of.size
+  claim if result is some(made) {
+    made.setup == Setup { row_of: cabin.row_of, policy_gate, open_gate }
+  }
+
   rank_of = try fleet.rank_passengers(cabin)
   Hub {
     policy_side: match fixed_turns(cabin, policy_gate) {
@@ -35,14 +58,27 @@ pub fn for_cabin(cabin: Cabin, policy_gate: Gate, open_gate: Gate) -> Hub? {
     row_counts: fleet_counts.for_ranks(rank_of),
     benches: fleet_gate.benches_for(rank_of.size),
     queues: List.filled(rank_of.size, [Rank(0); fleet.size]),
+    setup: proof_only(Setup { row_of: cabin.row_of, policy_gate, open_gate }),
+    rank_of: proof_only(rank_of),
   }
 }
 
 // If no group has passengers from two rows, all of the gate's queues take this many turns.
 fn fixed_turns(cabin: Cabin, gate: Gate) -> Size? {
-  for span in gate.spans {
+  proved require gate.group_of.size == cabin.row_of.size
+  claim if result is some(turns) { always_takes(gate, cabin.row_of, turns) }
+
+  spec rows_in_line = rows_of(gate.by_group, cabin.row_of)
+  for i, span in gate.spans {
+    invariant every earlier in gate.spans[..i] { is_one_row(rows_in_line, earlier) }
+
     rows = gate.by_group[span.start..span.end].map(passenger => cabin.row_of[passenger])
     if rows.min() != rows.max() { return none }
+    prove every at in span.start..span.end { rows_in_line[at] == rows[at - span.start] }
+  }
+
+  prove every rng: Rng { rows_of(gate.queue(rng), cabin.row_of) == rows_in_line } by {
+    shuffles_keep_rows(gate, cabin.row_of, gate.spans.size, rng)
   }
 
   var tops = List.filled(cabin.passenger_count(), Row(0))
@@ -52,15 +88,31 @@ fn fixed_turns(cabin: Cabin, gate: Gate) -> Size? {
 // Boards the fleet that begins with this flight. Returns none in the very rare case that a flight's
 // dice fell out of step.
 pub fn Hub.fly(edit self, seed: u64, first_flight: Int) -> FleetTimes? {
+  claim if result is some(times) {
+    every lane in 0..fleet.size {
+      @setup.flight(seed, first_flight + lane)
+        == Flight { policy_turns: times.policy[lane], shuffled_turns: times.shuffled[lane] }
+    }
+  }
+
+  claim @setup == old @setup
   claim never allocates
 
   var both_dice = fleet.new_dice(seed, first_flight)
+  spec fresh_dice = both_dice
   @open_gate.line_up(edit both_dice, edit @benches, edit @queues)
+  spec policy_dice = both_dice
+  proof queues_are_the_gates(
+    @queues, @open_gate, @setup.open_gate, @rank_of, @setup.row_of, fresh_dice, both_dice,
+  )
   shuffled = @turns()
   policy = match edit @policy_side {
     :fixed(turns) => turns
     :drawn(policy_gate) => {
       policy_gate.line_up(edit both_dice, edit @benches, edit @queues)
+      proof queues_are_the_gates(
+        @queues, policy_gate, @setup.policy_gate, @rank_of, @setup.row_of, policy_dice, both_dice,
+      )
       @turns()
     }
   }
@@ -72,6 +124,11 @@ pub fn Hub.fly(edit self, seed: u64, first_flight: Int) -> FleetTimes? {
 
 // Times the queues, by the fastest method that suits the cabin.
 fn Hub.turns(edit self) -> Turns {
+  proved require every lane in 0..fleet.size { is_permutation(queue_in(@queues, lane), @rank_of) }
+  claim every lane in 0..fleet.size {
+    result[lane] == longest_chain(queue_in(old @queues, lane), nobody)
+  }
+
   match @row_counts {
     some(row_counts) => row_counts.count_piles(@queues)
     none => fleet_piles.count_piles(edit @queues)

@@ -9,7 +9,7 @@ part proofs/seat_sets
 
 import ./aisle { rows_of, turns_to_board }
 import ./cabin { Cabin, Passenger, Row }
-import ./chains { longest_chain }
+import ./chains { beyond_all_rows, longest_chain }
 import ./gate { holds_everyone_once }
 
 const word_bits = 64

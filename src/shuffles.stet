@@ -5,6 +5,12 @@ import random { Rng, apply_swaps }
 // This is as many as a list can hold.
 const max_items = 1 << 48
 
+// A flight's own generator. The number wraps only in a last fleet's spare lanes, which aren't
+// flights.
+pub spec fn stream_for(seed: u64, flight: Int) -> Rng {
+  random.stream(seed, Int.wrap(u64.wrap(flight)))
+}
+
 // The order that `rng.shuffle` gives.
 pub spec fn shuffled<T: Exact>(items: [T], rng: Rng) -> [T] {
   claim result.size == items.size and is_permutation(result, items) by {

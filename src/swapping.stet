@@ -147,7 +147,7 @@ inline fn Benches.settle(
   half: Int,
   edit settled: Ranks,
 ) {
-  proved require place < max_places, 0 <= half < 2
+  require place < max_places, 0 <= half < 2
   claim has_settled(old self, old settled, self, settled, place, picks, half)
 
   for at in 0..bench_count {

@@ -240,10 +240,9 @@ proof fn tops_count_turns(tops: [u64], queue: [Passenger], row_of: [Row]) {
   require row_of.size <= word_bits * tops.size
   claim tops.sum(word => word.count_ones()) == turns_to_board(rows_of(queue, row_of))
 
-  beyond = (1 << 56) + 1  // No row's number is this large.
   unfold are_tops_of(tops, queue, row_of)
-  prove row_start(row_of, beyond) == row_of.size
-  chains.turns_are_longest_chain(rows_of(queue, row_of), beyond)
+  prove row_start(row_of, beyond_all_rows) == row_of.size
+  chains.turns_are_longest_chain(rows_of(queue, row_of), beyond_all_rows)
   gap_adds_nothing(tops, row_of.size, word_bits * tops.size)
   count_words(tops, tops.size)
 }
