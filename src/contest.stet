@@ -1,8 +1,11 @@
 // Races a policy against a completely shuffled queue, over many flights and on all cores.
+part proofs/contest
+
 import parallel
 import random
 import ./cabin { Passenger }
 import ./fleet
+import ./flights { Flight, Setup }
 import ./gate { Gate }
 import ./hub { FleetTimes, Hub }
 import ./policy { Policy }
@@ -28,6 +31,17 @@ pub type Results {
 
 spec fn Results.outcomes(self) -> Int { @wins + @ties + @losses }
 
+// These are the results of just those flights, down to each count.
+pub spec fn Results.describes(self, flown: [Flight]) -> Bool {
+  @wins == flown.count(flight => flight.policy_turns < flight.shuffled_turns)
+    and @ties == flown.count(flight => flight.policy_turns == flight.shuffled_turns)
+    and @losses == flown.count(flight => flight.policy_turns > flight.shuffled_turns)
+    and every turns: Int {
+      @policy.taking(turns) == flown.count(flight => flight.policy_turns == turns)
+        and @shuffled.taking(turns) == flown.count(flight => flight.shuffled_turns == turns)
+    }
+}
+
 // Someone sits down in every turn, so no flight takes more turns than it has passengers. This is
 // inline for the prover, which otherwise can't assume that the lists fit in memory.
 inline fn Results.new(passenger_count: Size) -> Results {
@@ -35,6 +49,8 @@ inline fn Results.new(passenger_count: Size) -> Results {
 }
 
 fn Results.record(edit self, policy_turns: Size, shuffled_turns: Size) {
+  claim @has_one_more(old self, Flight { policy_turns, shuffled_turns })
+
   @policy.record(policy_turns)
   @shuffled.record(shuffled_turns)
   @wins += Int(policy_turns < shuffled_turns)
@@ -46,8 +62,16 @@ fn Results.record(edit self, policy_turns: Size, shuffled_turns: Size) {
 fn Results.record_fleet(edit self, times: FleetTimes, count: Size) {
   require count <= fleet.size
   claim @outcomes() == (old self).outcomes() + count
+  claim @has_added(old self, times.flights(count))
 
-  for lane in 0..count { @record(times.policy[lane], times.shuffled[lane]) }
+  for lane in 0..count {
+    invariant @has_added(old self, times.flights(lane))
+
+    spec before = self
+    @record(times.policy[lane], times.shuffled[lane])
+    proof add_one_more(old self, before, self, times.flights(lane), times.flight(lane))
+    prove times.flights(lane + 1) == times.flights(lane) + [times.flight(lane)]
+  }
 }
 
 fn Results.trimmed(self) -> Results {
@@ -55,6 +79,8 @@ fn Results.trimmed(self) -> Results {
 }
 
 fn Results.add(edit self, other: Results) {
+  claim @is_sum_of(old self, other)
+
   @policy.add(other.policy)
   @shuffled.add(other.shuffled)
   @wins += other.wins
@@ -66,6 +92,10 @@ fn Results.add(edit self, other: Results) {
 type Airport { policy_gate: Gate, open_gate: Gate, scorer: Scorer, queue: List<Passenger> }
   claim @policy_gate.group_of.size == @scorer.cabin.row_of.size
   claim @open_gate.group_of.size == @scorer.cabin.row_of.size
+
+spec fn Airport.setup(self) -> Setup {
+  Setup { row_of: @scorer.cabin.row_of, policy_gate: @policy_gate, open_gate: @open_gate }
+}
 
 fn Airport.new(policy: Policy) -> Airport {
   passenger_count = policy.cabin.passenger_count()
@@ -80,11 +110,17 @@ fn Airport.new(policy: Policy) -> Airport {
 // Boards the flights numbered first..end. Each has its own stream of random numbers, so its result
 // doesn't depend on which batch it's in.
 fn Airport.fly(edit self, seed: u64, first: Int, end: Int, edit results: Results) {
-  require first <= end
+  require 0 <= first <= end
   claim results.outcomes() == (old results).outcomes() + end - first
+  claim results.has_added(old results, @setup().flights(seed, first, end))
+  claim @setup() == (old self).setup()
   claim never allocates
 
   for flight in first..end {
+    invariant @setup() == (old self).setup()
+    invariant results.has_added(old results, @setup().flights(seed, first, flight))
+
+    spec before = results
     var rng = random.stream(seed, flight)
 
     // The opponent draws first, so that all policies for one cabin meet the same queues.
@@ -92,6 +128,14 @@ fn Airport.fly(edit self, seed: u64, first: Int, end: Int, edit results: Results
     shuffled_turns = @scorer.turns(@queue)
     @policy_gate.line_up(edit rng, edit @queue)
     results.record(@scorer.turns(@queue), shuffled_turns)
+    proof add_one_more(
+      old results,
+      before,
+      results,
+      @setup().flights(seed, first, flight),
+      @setup().flight(seed, flight),
+    )
+    proof flights_join(@setup(), seed, first, flight, flight + 1)
   }
 }
 
@@ -104,25 +148,57 @@ fn Airport.fly_fleets(
   end: Int,
   edit results: Results,
 ) {
-  require first <= end
+  require 0 <= first <= end
+  proved require fleet_hub.setup == @setup()
   claim results.outcomes() == (old results).outcomes() + end - first
+  claim results.has_added(old results, @setup().flights(seed, first, end))
+  claim @setup() == (old self).setup()
   claim never allocates
 
   var next = first
   while next < end {
+    invariant first <= next <= end
+      and @setup() == (old self).setup()
+      and fleet_hub.setup == @setup()
+    invariant results.has_added(old results, @setup().flights(seed, first, next))
+
+    spec before = results
     count = min(end - next, fleet.size)
     match fleet_hub.fly(seed, next) {
-      some(times) => results.record_fleet(times, count)
+      some(times) => {
+        prove times.flights(count) == @setup().flights(seed, next, next + count)
+        results.record_fleet(times, count)
+      }
       none => @fly(seed, next, next + count, edit results)
     }
 
+    proof add_more(
+      old results,
+      before,
+      results,
+      @setup().flights(seed, first, next),
+      @setup().flights(seed, next, next + count),
+    )
+    proof flights_join(@setup(), seed, first, next, next + count)
     next += count
+  }
+}
+
+// The policy's own cabin and groups, and an opponent that has the same passengers in one group.
+pub spec fn setup_for(policy: Policy) -> Setup {
+  Setup {
+    row_of: policy.cabin.row_of,
+    policy_gate: Gate(policy.group_of),
+    open_gate: Gate.without_groups(policy.cabin.passenger_count()),
   }
 }
 
 // It can't read the clock or anything else outside, so the arguments alone decide the results.
 pub fn race(policy: Policy, flights: FlightCount, seed: u64) -> Results uses nothing {
   claim result.outcomes() == flights
+
+  // Whichever path boards them, the results are those of simulating the gates' queues turn by turn.
+  claim result.describes(setup_for(policy).flights(seed, 0, flights))
   tested claim same as plain_race
 
   airport = Airport(policy)
@@ -135,9 +211,21 @@ pub fn race(policy: Policy, flights: FlightCount, seed: u64) -> Results uses not
 
   var total = Results(policy.cabin.passenger_count())
   for batch, results in batches {
-    invariant total.outcomes() == batch_start(flights, batch_count, batch)
+    spec first = batch_start(flights, batch_count, batch)
 
+    invariant total.outcomes() == first
+    invariant total.describes(airport.setup().flights(seed, 0, first))
+
+    spec (before, end) = (total, batch_start(flights, batch_count, batch + 1))
     total.add(results)
+    proof add_batch(
+      before,
+      results,
+      total,
+      airport.setup().flights(seed, 0, first),
+      airport.setup().flights(seed, first, end),
+    )
+    proof flights_join(airport.setup(), seed, 0, first, end)
   }
 
   total
@@ -152,6 +240,7 @@ fn plain_race(policy: Policy, flights: FlightCount, seed: u64) -> Results {
 
 fn fly_batch(take airport: Airport, seed: u64, first: Int, end: Int) -> Results {
   claim result.outcomes() == end - first
+  claim result.describes(airport.setup().flights(seed, first, end))
 
   var results = Results(airport.queue.size)
   var fleet_hub = hub.for_cabin(airport.scorer.cabin, airport.policy_gate, airport.open_gate)

@@ -25,3 +25,8 @@ pub spec fn Setup.flight(self, seed: u64, number: Int) -> Flight {
     shuffled_turns: turns_to_board(rows_of(@shuffled_queue(seed, number), @row_of)),
   }
 }
+
+// The flights numbered first..end.
+pub spec fn Setup.flights(self, seed: u64, first: Int, end: Int) -> [Flight] {
+  range_list(first, end).map(number => @flight(seed, number))
+}

@@ -17,6 +17,14 @@ import ./swapping { Benches }
 
 pub data FleetTimes { policy: Turns, shuffled: Turns }
 
+pub spec fn FleetTimes.flight(self, lane: Int) -> Flight {
+  Flight { policy_turns: @policy.get(lane) else 0, shuffled_turns: @shuffled.get(lane) else 0 }
+}
+
+pub spec fn FleetTimes.flights(self, count: Int) -> [Flight] {
+  range_list(0, count).map(lane => @flight(lane))
+}
+
 // A policy that leaves nothing to chance is only timed once. It draws last, so skipping its draws
 // changes nothing else.
 type PolicySide = fixed(Turns) | drawn(FleetGate)
@@ -90,8 +98,7 @@ fn fixed_turns(cabin: Cabin, gate: Gate) -> Size? {
 pub fn Hub.fly(edit self, seed: u64, first_flight: Int) -> FleetTimes? {
   claim if result is some(times) {
     every lane in 0..fleet.size {
-      @setup.flight(seed, first_flight + lane)
-        == Flight { policy_turns: times.policy[lane], shuffled_turns: times.shuffled[lane] }
+      times.flight(lane) == @setup.flight(seed, first_flight + lane)
     }
   }
 

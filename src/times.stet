@@ -4,14 +4,20 @@
 // `flights_taking[t]` is the number of flights that boarded in t turns.
 pub type Times { pub readonly flights_taking: List<Int> }
 
+pub spec fn Times.taking(self, turns: Int) -> Int { @flights_taking.get(turns) else 0 }
+
 pub fn Times.new(max_turns: Size) -> Times {
   claim result.flights_taking.sum() == 0
+  claim every turns: Int { result.taking(turns) == 0 }
 
   Times { flights_taking: List.filled(max_turns + 1, 0) }
 }
 
 pub fn Times.record(edit self, turns: Size) {
   claim @flights_taking.sum() == (old @flights_taking).sum() + 1
+  claim every other: Int {
+    @taking(other) == (old self).taking(other) + Int(other == turns)
+  }
 
   @flights_taking[turns] += 1
 }
@@ -19,6 +25,7 @@ pub fn Times.record(edit self, turns: Size) {
 // Returns the same times in less memory, with no room for a flight that's slower than all of them.
 pub fn Times.trimmed(self) -> Times {
   claim result.flights_taking.sum() == @flights_taking.sum()
+  claim every turns: Int { result.taking(turns) == @taking(turns) }
 
   var end = @flights_taking.size
   while end > 0 and @flights_taking[end - 1] == 0 { end -= 1 }
@@ -29,6 +36,9 @@ pub fn Times.trimmed(self) -> Times {
 pub fn Times.add(edit self, other: Times) {
   require other.flights_taking.size <= @flights_taking.size
   claim @flights_taking.sum() == (old @flights_taking).sum() + other.flights_taking.sum()
+  claim every turns: Int {
+    @taking(turns) == (old self).taking(turns) + other.taking(turns)
+  }
 
   for turns, flights in other.flights_taking { @flights_taking[turns] += flights }
 }
