@@ -6,10 +6,11 @@ import random
 import ./cabin { Passenger }
 import ./fleet
 import ./flights { Flight, Setup }
-import ./gate { Gate }
+import ./gate { Gate, holds_everyone_once, is_in_group_order }
 import ./hub { FleetTimes, Hub }
 import ./policy { Policy }
 import ./scorer { Scorer }
+import ./shuffles { shuffled, stream_for }
 import ./times { Times }
 
 pub type FlightCount = Int where it >= 1, "has to be at least 1"
@@ -190,6 +191,33 @@ pub spec fn setup_for(policy: Policy) -> Setup {
     row_of: policy.cabin.row_of,
     policy_gate: Gate(policy.group_of),
     open_gate: Gate.without_groups(policy.cabin.passenger_count()),
+  }
+}
+
+// Both queues of every flight hold each passenger once, and the policy's is in its group order.
+pub proof fn no_flight_breaks_the_rules(policy: Policy, seed: u64, number: Int) {
+  setup = setup_for(policy)
+  claim holds_everyone_once(setup.shuffled_queue(seed, number), policy.cabin.row_of.size)
+  claim holds_everyone_once(setup.policy_queue(seed, number), policy.cabin.row_of.size)
+  claim is_in_group_order(setup.policy_queue(seed, number), policy.group_of)
+
+  rng = stream_for(seed, number)
+  gate.every_queue_is_legal(setup.open_gate, rng)
+  gate.every_queue_is_legal(setup.policy_gate, gate.after_spans(setup.open_gate.spans, rng))
+}
+
+// The opponent's queue is one shuffle of the whole cabin, which the policy's groups can't affect.
+pub proof fn opponent_is_a_complete_shuffle(policy: Policy, seed: u64, number: Int) {
+  in_seat_order = range_list(0, policy.cabin.row_of.size).map(passenger => Passenger(passenger))
+  claim setup_for(policy).shuffled_queue(seed, number)
+    == shuffled(in_seat_order, stream_for(seed, number))
+
+  open_gate = setup_for(policy).open_gate
+  prove open_gate.by_group == in_seat_order
+  if open_gate.spans is [everyone] {
+    prove open_gate.by_group[everyone.start..everyone.end] == in_seat_order
+    prove gate.after_spans(open_gate.spans[..0], stream_for(seed, number))
+      == stream_for(seed, number)
   }
 }
 

@@ -101,6 +101,12 @@ proof fn places_keep_their_groups(gate: Gate, called: Int, rng: Rng) {
 pub fn Gate.new(group_of: [Group]) -> Gate {
   claim result.group_of == group_of
 
+  // A group is in seat order before it's shuffled.
+  claim every at in 1..result.by_group.size {
+    (ahead, behind) = (result.by_group[at - 1], result.by_group[at])
+    group_of[ahead] < group_of[behind] or ahead < behind
+  }
+
   var by_group = List.filled_by(group_of.size, i => Passenger(i))
   by_group.sort_by(passenger => group_of[passenger])
   spans = group_spans(by_group.map(passenger => group_of[passenger]))
@@ -110,6 +116,7 @@ pub fn Gate.new(group_of: [Group]) -> Gate {
 // Makes a gate that calls everyone at once, so that its queues are completely shuffled.
 pub fn Gate.without_groups(passenger_count: Size) -> Gate {
   claim result.group_of.size == passenger_count and result.spans.size <= 1
+  claim every at, passenger in result.by_group { passenger == at }
 
   Gate(List.filled(passenger_count, Group(0)))
 }
