@@ -93,7 +93,9 @@ pub spec fn are_ranks_for(rank_of: [Rank], row_of: [Row]) -> Bool {
 
 // Returns each passenger's rank, or none if the cabin has too many passengers or rows for a fleet.
 pub fn rank_passengers(cabin: Cabin) -> List<Rank>? {
-  claim if result is some(rank_of) { are_ranks_for(rank_of, cabin.row_of) }
+  claim if result is some(rank_of) {
+    rank_of.size <= dice.max_places and are_ranks_for(rank_of, cabin.row_of)
+  }
 
   if cabin.passenger_count() > dice.max_places { return none }
 

@@ -21,6 +21,7 @@ spec fn Members.ranks(self) -> [Rank] {
 
 // A group, and the places in the queue that it takes.
 type Call { start: Size, end: Size, members: Members }
+  claim (@members is :many(_)) == (@end - @start > tracing.max_size)
 
 pub type FleetGate {
   calls: List<Call>,
@@ -47,7 +48,7 @@ pub fn FleetGate.new(gate: Gate, rank_of: [Rank]) -> FleetGate {
 }
 
 fn members_of(ranks: [Rank]) -> Members {
-  claim result.ranks() == ranks
+  claim result.ranks() == ranks and (result is :many(_)) == (ranks.size > tracing.max_size)
 
   if ranks is [only] { return :alone(only) }
   if ranks.size <= tracing.max_size { :few(Roster(ranks)) } else { :many(ranks) }
@@ -85,7 +86,9 @@ pub fn FleetGate.line_up(
   edit benches: Benches?,
   edit queues: [Ranks],
 ) {
-  proved require queues.size == @ranks.size
+  proved require queues.size == @ranks.size <= max_places
+  proved require queues.size <= tracing.max_size or benches is not none
+  claim (benches is none) == (old benches is none)
   claim every lane in 0..fleet.size {
     is_lined_up(queue_in(queues, lane), @ranks, @spans, old both_dice, both_dice, lane)
   }
@@ -95,6 +98,7 @@ pub fn FleetGate.line_up(
   for called, call in @calls {
     spec done = if called == 0 { 0 } else { @spans[called - 1].end }
 
+    invariant (benches is none) == (old benches is none)
     invariant every lane in 0..fleet.size {
       is_lined_up(
         queue_in(queues[..done], lane),

@@ -24,6 +24,7 @@ pub simd fn count_piles(edit queues: [Ranks]) -> Turns {
   simd512.enable()
   var piles = [u16(0); fleet.size], first: Size = 0
   while first < queues.size {
+    decreases queues.size - first
     invariant every lane in 0..fleet.size {
       piles[lane] + turns_left(queues[first..], lane) == turns_left(old queues, lane)
     }
@@ -33,6 +34,12 @@ pub simd fn count_piles(edit queues: [Ranks]) -> Turns {
     spec line = queues[first..]
     for at, edit ranks in queues[first..] {
       invariant queues[first + at..] == line[at..]
+
+      // Whoever is first in line is always dealt, so each pass shortens the line.
+      invariant every lane in 0..fleet.size {
+        (if at == 0 { tops[piles_per_pass - 1][lane] } else { queues[first][lane] }) == nobody
+      }
+
       invariant every lane in 0..fleet.size {
         is_pass(line[..at], queues[first..first + at], tops, lane)
       }
@@ -65,6 +72,8 @@ pub simd fn count_piles(edit queues: [Ranks]) -> Turns {
 
     for lane in 0..fleet.size { piles[lane] += started[lane] }
     while first < queues.size and is_vacant(queues[first]) {
+      invariant queues.size - first < line.size or every rank in queues[first] { rank == nobody }
+      invariant queues.size - first <= line.size and first <= queues.size
       invariant every lane in 0..fleet.size {
         piles[lane] + turns_left(queues[first..], lane) == turns_left(old queues, lane)
       }

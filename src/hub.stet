@@ -5,6 +5,7 @@ import random { Rng }
 import ./aisle { rows_of, turns_to_board }
 import ./cabin { Cabin, Passenger, Row }
 import ./chains { beyond_all_rows, longest_chain }
+import ./dice
 import ./fleet { Rank, Ranks, Turns, are_ranks_for, nobody, queue_in, ranks_of }
 import ./fleet_counts { RowCounts }
 import ./fleet_gate { FleetGate }
@@ -14,6 +15,7 @@ import ./gate { Gate, Span, after_spans, every_queue_is_legal, lined_up }
 import ./patience
 import ./shuffles { stream_for }
 import ./swapping { Benches }
+import ./tracing
 
 pub data FleetTimes { policy: Turns, shuffled: Turns }
 
@@ -47,6 +49,8 @@ pub type Hub {
     :drawn(policy_gate) => stands_for(policy_gate, @setup.policy_gate, @rank_of)
   }
   claim if @row_counts is some(row_counts) { row_counts.rank_of == @rank_of }
+  claim @queues.size <= dice.max_places
+    and (@queues.size <= tracing.max_size or @benches is not none)
 
 // Returns none if the cabin is too large for a fleet.
 pub fn for_cabin(cabin: Cabin, policy_gate: Gate, open_gate: Gate) -> Hub? {
@@ -96,6 +100,7 @@ fn fixed_turns(cabin: Cabin, gate: Gate) -> Size? {
 // Boards the fleet that begins with this flight. Returns none in the very rare case that a flight's
 // dice fell out of step.
 pub fn Hub.fly(edit self, seed: u64, first_flight: Int) -> FleetTimes? {
+  require first_flight >= 0
   claim if result is some(times) {
     every lane in 0..fleet.size {
       times.flight(lane) == @setup.flight(seed, first_flight + lane)
@@ -104,6 +109,8 @@ pub fn Hub.fly(edit self, seed: u64, first_flight: Int) -> FleetTimes? {
 
   claim @setup == old @setup
   claim never allocates
+  claim never panics
+  claim terminates
 
   var both_dice = fleet.new_dice(seed, first_flight)
   spec fresh_dice = both_dice

@@ -22,6 +22,7 @@ pub fn Benches.new() -> Benches {
 
 // Fills the group's places with a new order of these ranks for each flight.
 pub fn Benches.shuffle(edit self, ranks: [Rank], edit both_dice: FleetDice, edit places: [Ranks]) {
+  proved require 2 <= ranks.size <= max_places, places.size == ranks.size
   claim is_shuffle(places, ranks, old both_dice, both_dice)
 
   for half in 0..2 {
