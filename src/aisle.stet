@@ -15,6 +15,7 @@ pub spec fn after_one_turn(rows: [Int]) -> [Int] {
 
 pub spec fn turns_to_board(rows: [Int]) -> Int {
   decreases rows.size
+  claim 0 <= result <= rows.size
 
   if rows.size == 0 { 0 } else { 1 + turns_to_board(after_one_turn(rows)) }
 }

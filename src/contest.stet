@@ -29,8 +29,14 @@ pub type Results {
   // Each flight has one outcome, and one time for each side.
   claim @policy.flights_taking.sum() == @wins + @ties + @losses
   claim @shuffled.flights_taking.sum() == @wins + @ties + @losses
+  claim @wins >= 0 and @ties >= 0 and @losses >= 0
 
 spec fn Results.outcomes(self) -> Int { @wins + @ties + @losses }
+
+// There's a count for each time from 0 to `turns`.
+spec fn Results.goes_up_to(self, turns: Int) -> Bool {
+  @policy.flights_taking.size == turns + 1 and @shuffled.flights_taking.size == turns + 1
+}
 
 // These are the results of just those flights, down to each count.
 pub spec fn Results.describes(self, flown: [Flight]) -> Bool {
@@ -50,6 +56,9 @@ inline fn Results.new(passenger_count: Size) -> Results {
 }
 
 fn Results.record(edit self, policy_turns: Size, shuffled_turns: Size) {
+  proved require policy_turns < @policy.flights_taking.size,
+    shuffled_turns < @shuffled.flights_taking.size
+  proved require @outcomes() < Int.max_value()
   claim @has_one_more(old self, Flight { policy_turns, shuffled_turns })
 
   @policy.record(policy_turns)
@@ -62,6 +71,14 @@ fn Results.record(edit self, policy_turns: Size, shuffled_turns: Size) {
 // Records the first `count` flights of a fleet.
 fn Results.record_fleet(edit self, times: FleetTimes, count: Size) {
   require count <= fleet.size
+  proved require @outcomes() + count <= Int.max_value()
+  proved require every lane in 0..count {
+    times.policy[lane] < @policy.flights_taking.size
+      and times.shuffled[lane] < @shuffled.flights_taking.size
+  }
+
+  claim @policy.flights_taking.size == old @policy.flights_taking.size
+  claim @shuffled.flights_taking.size == old @shuffled.flights_taking.size
   claim @outcomes() == (old self).outcomes() + count
   claim @has_added(old self, times.flights(count))
 
@@ -80,6 +97,7 @@ fn Results.trimmed(self) -> Results {
 }
 
 fn Results.add(edit self, other: Results) {
+  proved require @outcomes() + other.outcomes() <= Int.max_value()
   claim @is_sum_of(old self, other)
 
   @policy.add(other.policy)
@@ -93,12 +111,15 @@ fn Results.add(edit self, other: Results) {
 type Airport { policy_gate: Gate, open_gate: Gate, scorer: Scorer, queue: List<Passenger> }
   claim @policy_gate.group_of.size == @scorer.cabin.row_of.size
   claim @open_gate.group_of.size == @scorer.cabin.row_of.size
+  claim @queue.size == @scorer.cabin.row_of.size
 
 spec fn Airport.setup(self) -> Setup {
   Setup { row_of: @scorer.cabin.row_of, policy_gate: @policy_gate, open_gate: @open_gate }
 }
 
 fn Airport.new(policy: Policy) -> Airport {
+  claim result.setup() == setup_for(policy)
+
   passenger_count = policy.cabin.passenger_count()
   Airport {
     policy_gate: Gate(policy.group_of),
@@ -112,6 +133,8 @@ fn Airport.new(policy: Policy) -> Airport {
 // doesn't depend on which batch it's in.
 fn Airport.fly(edit self, seed: u64, first: Int, end: Int, edit results: Results) {
   require 0 <= first <= end
+  proved require results.outcomes() <= first, results.goes_up_to(@queue.size)
+  claim results.goes_up_to(@queue.size)
   claim results.outcomes() == (old results).outcomes() + end - first
   claim results.has_added(old results, @setup().flights(seed, first, end))
   claim @setup() == (old self).setup()
@@ -119,6 +142,7 @@ fn Airport.fly(edit self, seed: u64, first: Int, end: Int, edit results: Results
 
   for flight in first..end {
     invariant @setup() == (old self).setup()
+    invariant results.goes_up_to(@queue.size)
     invariant results.has_added(old results, @setup().flights(seed, first, flight))
 
     spec before = results
@@ -150,7 +174,9 @@ fn Airport.fly_fleets(
   edit results: Results,
 ) {
   require 0 <= first <= end
+  proved require results.outcomes() <= first, results.goes_up_to(@queue.size)
   proved require fleet_hub.setup == @setup()
+  claim results.goes_up_to(@queue.size)
   claim results.outcomes() == (old results).outcomes() + end - first
   claim results.has_added(old results, @setup().flights(seed, first, end))
   claim @setup() == (old self).setup()
@@ -161,6 +187,7 @@ fn Airport.fly_fleets(
     invariant first <= next <= end
       and @setup() == (old self).setup()
       and fleet_hub.setup == @setup()
+    invariant results.goes_up_to(@queue.size)
     invariant results.has_added(old results, @setup().flights(seed, first, next))
 
     spec before = results
@@ -168,6 +195,12 @@ fn Airport.fly_fleets(
     match fleet_hub.fly(seed, next) {
       some(times) => {
         prove times.flights(count) == @setup().flights(seed, next, next + count)
+        prove every lane in 0..count {
+          times.policy[lane] <= @queue.size and times.shuffled[lane] <= @queue.size
+        } by {
+          someone_sits_down_every_turn(@setup(), seed, next + lane)
+        }
+
         results.record_fleet(times, count)
       }
       none => @fly(seed, next, next + count, edit results)
@@ -227,6 +260,9 @@ pub fn race(policy: Policy, flights: FlightCount, seed: u64) -> Results uses not
 
   // Whichever path boards them, the results are those of simulating the gates' queues turn by turn.
   claim result.describes(setup_for(policy).flights(seed, 0, flights))
+  claim result.goes_up_to(policy.cabin.row_of.size)
+  claim never panics
+  claim terminates
   tested claim same as plain_race
 
   airport = Airport(policy)
@@ -237,14 +273,25 @@ pub fn race(policy: Policy, flights: FlightCount, seed: u64) -> Results uses not
     fly_batch(airport, seed, first, batch_start(flights, batch_count, batch + 1))
   })
 
+  prove every batch, results in batches {
+    results.is_batch(
+      airport,
+      seed,
+      batch_start(flights, batch_count, batch),
+      batch_start(flights, batch_count, batch + 1),
+    )
+  }
+
   var total = Results(policy.cabin.passenger_count())
   for batch, results in batches {
     spec first = batch_start(flights, batch_count, batch)
 
-    invariant total.outcomes() == first
+    invariant total.outcomes() == first and total.goes_up_to(airport.queue.size)
     invariant total.describes(airport.setup().flights(seed, 0, first))
 
     spec (before, end) = (total, batch_start(flights, batch_count, batch + 1))
+    prove results.is_batch(airport, seed, first, end)
+    proof unfold results.is_batch(airport, seed, first, end)
     total.add(results)
     proof add_batch(
       before,
@@ -267,8 +314,8 @@ fn plain_race(policy: Policy, flights: FlightCount, seed: u64) -> Results {
 }
 
 fn fly_batch(take airport: Airport, seed: u64, first: Int, end: Int) -> Results {
-  claim result.outcomes() == end - first
-  claim result.describes(airport.setup().flights(seed, first, end))
+  proved require 0 <= first <= end
+  claim result.is_batch(airport, seed, first, end)
 
   var results = Results(airport.queue.size)
   var fleet_hub = hub.for_cabin(airport.scorer.cabin, airport.policy_gate, airport.open_gate)

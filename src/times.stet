@@ -3,27 +3,32 @@
 
 // `flights_taking[t]` is the number of flights that boarded in t turns.
 pub type Times { pub readonly flights_taking: List<Int> }
+  claim every flights in @flights_taking { flights >= 0 }
 
 pub spec fn Times.taking(self, turns: Int) -> Int { @flights_taking.get(turns) else 0 }
 
 pub fn Times.new(max_turns: Size) -> Times {
-  claim result.flights_taking.sum() == 0
+  claim result.flights_taking.size == max_turns + 1 and result.flights_taking.sum() == 0
   claim every turns: Int { result.taking(turns) == 0 }
 
   Times { flights_taking: List.filled(max_turns + 1, 0) }
 }
 
 pub fn Times.record(edit self, turns: Size) {
+  proved require turns < @flights_taking.size, @flights_taking.sum() < Int.max_value()
+  claim @flights_taking.size == old @flights_taking.size
   claim @flights_taking.sum() == (old @flights_taking).sum() + 1
   claim every other: Int {
     @taking(other) == (old self).taking(other) + Int(other == turns)
   }
 
+  proof no_count_exceeds_total(@flights_taking, turns)
   @flights_taking[turns] += 1
 }
 
 // Returns the same times in less memory, with no room for a flight that's slower than all of them.
 pub fn Times.trimmed(self) -> Times {
+  claim result.flights_taking.size <= @flights_taking.size
   claim result.flights_taking.sum() == @flights_taking.sum()
   claim every turns: Int { result.taking(turns) == @taking(turns) }
 
@@ -35,12 +40,23 @@ pub fn Times.trimmed(self) -> Times {
 
 pub fn Times.add(edit self, other: Times) {
   require other.flights_taking.size <= @flights_taking.size
+  proved require @flights_taking.sum() + other.flights_taking.sum() <= Int.max_value()
+  claim @flights_taking.size == old @flights_taking.size
   claim @flights_taking.sum() == (old @flights_taking).sum() + other.flights_taking.sum()
   claim every turns: Int {
     @taking(turns) == (old self).taking(turns) + other.taking(turns)
   }
 
-  for turns, flights in other.flights_taking { @flights_taking[turns] += flights }
+  for turns, flights in other.flights_taking {
+    proof no_count_exceeds_total(old @flights_taking, turns)
+    proof no_count_exceeds_total(other.flights_taking, turns)
+    @flights_taking[turns] += flights
+  }
+}
+
+proof fn no_count_exceeds_total(counts: [Int], at: Int) {
+  require 0 <= at < counts.size, every count in counts { count >= 0 }
+  claim counts[at] <= counts.sum()
 }
 
 pub fn Times.flights(self) -> Int { @flights_taking.sum() }

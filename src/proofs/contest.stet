@@ -35,6 +35,16 @@ spec fn Results.is_sum_of(self, one: Results, other: Results) -> Bool {
     }
 }
 
+// These are the results of the flights first..end, and can be added to a whole contest's.
+spec fn Results.is_batch(self, airport: Airport, seed: u64, first: Int, end: Int) -> Bool {
+  opaque
+
+  @outcomes() == end - first
+    and @describes(airport.setup().flights(seed, first, end))
+    and @policy.flights_taking.size <= airport.queue.size + 1
+    and @shuffled.flights_taking.size <= airport.queue.size + 1
+}
+
 proof fn flights_join(setup: Setup, seed: u64, first: Int, middle: Int, end: Int) {
   require first <= middle <= end
   claim setup.flights(seed, first, end)
@@ -75,4 +85,13 @@ proof fn add_batch(
 ) {
   require before.describes(flown), batch.describes(more), after.is_sum_of(before, batch)
   claim after.describes(flown + more)
+}
+
+proof fn someone_sits_down_every_turn(setup: Setup, seed: u64, number: Int) {
+  claim setup.flight(seed, number).policy_turns <= setup.policy_gate.group_of.size
+  claim setup.flight(seed, number).shuffled_turns <= setup.open_gate.group_of.size
+
+  rng = stream_for(seed, number)
+  gate.every_queue_is_legal(setup.open_gate, rng)
+  gate.every_queue_is_legal(setup.policy_gate, gate.after_spans(setup.open_gate.spans, rng))
 }
