@@ -263,7 +263,7 @@ pub fn race(policy: Policy, flights: FlightCount, seed: u64) -> Results uses not
   claim result.goes_up_to(policy.cabin.row_of.size)
   claim never panics
   claim terminates
-  tested claim same as plain_race
+  claim same as plain_race
 
   airport = Airport(policy)
   flights_at_once = if fleet.rank_passengers(policy.cabin) is none { 1 } else { fleet.size }
@@ -303,11 +303,20 @@ pub fn race(policy: Policy, flights: FlightCount, seed: u64) -> Results uses not
     proof flights_join(airport.setup(), seed, 0, first, end)
   }
 
+  proof flights_decide_results(
+    total,
+    plain_race(policy, flights, seed),
+    airport.setup().flights(seed, 0, flights),
+    airport.queue.size,
+  )
   total
 }
 
 // The same contest, a flight at a time and on one core.
 fn plain_race(policy: Policy, flights: FlightCount, seed: u64) -> Results {
+  claim result.describes(setup_for(policy).flights(seed, 0, flights))
+  claim result.goes_up_to(policy.cabin.row_of.size)
+
   var airport = Airport(policy), results = Results(policy.cabin.passenger_count())
   airport.fly(seed, 0, flights, edit results)
   results
