@@ -64,8 +64,18 @@ pub fn Times.flights(self) -> Int { @flights_taking.sum() }
 // `deviation` is the standard deviation of these flights themselves, so it divides by their number.
 pub data Summary { mean: F64, deviation: F64, best: Size, median: Size, p95: Size, worst: Size }
 
+// The number of flights that had boarded after this many turns.
+pub spec fn Times.within(self, turns: Int) -> Int {
+  @flights_taking[..(turns + 1).clamp(0, @flights_taking.size)].sum()
+}
+
 pub fn Times.summary(self) -> Summary {
+  spec total = @flights_taking.sum()
   require @flights() > 0
+  claim @within(result.best - 1) == 0 and @within(result.best) > 0
+  claim 2 * @within(result.median - 1) < total <= 2 * @within(result.median)
+  claim 100 * @within(result.p95 - 1) < 95 * total <= 100 * @within(result.p95)
+  claim @within(result.worst - 1) < total and @within(result.worst) == total
 
   flights = @flights()
   mean = @average(turns => turns)
@@ -88,8 +98,13 @@ fn Times.average(self, measure: fn(F64) -> F64) -> F64 {
 
 // Returns the fewest turns in which at least `rank` of the flights had boarded.
 fn Times.nth_fastest(self, rank: Int) -> Size {
+  proved require rank > 0
+  claim 0 <= @within(result - 1) < rank <= @within(result) <= @flights_taking.sum()
+
   var boarded = 0
   for turns, flights in @flights_taking {
+    invariant boarded == @flights_taking[..turns].sum() and 0 <= boarded < rank
+
     boarded += flights
     if boarded >= rank { return turns }
   }
