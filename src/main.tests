@@ -42,6 +42,46 @@ test "a contest with no luck in it" with scenarios {
   })
 }
 
+// From the back, a row at a time, every flight takes two turns. From the front it takes eight. With
+// one seed, both meet the same shuffled queues.
+test "each side's results are shown under its own name" with scenarios {
+  (title, expected) = each(
+    (
+      "back-to-front",
+      """
+        your policy        2.00     0.00     2       2           2      2
+        shuffled queue     4.38     0.81     3       4           6      7
+
+        Boarded first   flights   share
+        your policy         200  100.0%
+        tie                   0    0.0%
+        shuffled queue        0    0.0%
+
+        Your policy wins!
+        On average, your policy takes 45.7% of the shuffled queue's time.
+        """,
+    ),
+    (
+      "front-to-back",
+      """
+        your policy        8.00     0.00     8       8           8      8
+        shuffled queue     4.38     0.81     3       4           6      7
+
+        Boarded first   flights   share
+        your policy           0    0.0%
+        tie                   0    0.0%
+        shuffled queue      200  100.0%
+
+        The shuffled queue wins.
+        On average, your policy takes 182.6% of the shuffled queue's time.
+        """,
+    ),
+  )
+  with_tool(() => {
+    expect run_command("race {title} --rows 4 --seats 2 -n 200 --seed 1").stdout.contains(expected)
+  })
+}
+
 test "the seed that's printed repeats the contest" with scenarios {
   with_tool(() => {
     first = run_command("race zones.txt -n 50")

@@ -15,6 +15,16 @@ grep -q '^1,000,000 flights, seed 1$' first || fail "the default isn't a million
 grep -q '^your policy  *999,571 ' first || fail "seed 1 gave different wins"
 grep -q '^shuffled queue  *20.60  *1.98  *13  *20  *24  *32$' first || fail "seed 1 gave different times"
 
+# So it does in cabins that are too large for a fleet, which use the bit set and the binary search.
+expect_report() {
+  "$PROGRAM" race back-to-front --rows "$2" --seats "$3" -n 20000 --seed 2027 > report
+  [ "$(cksum < report | cut -d ' ' -f 1)" = "$1" ] || fail "seed 2027 now gives: $(cat report)"
+}
+
+expect_report 3904647317 256 1
+expect_report 3895075694 256 2
+expect_report 3003403657 200 6
+
 "$PROGRAM" race back-to-front --seed 1 > again
 cmp first again
 

@@ -26,5 +26,14 @@ expect_text out 'Your policy wins!'
 expect_exit 2 "$PROGRAM" race missing
 expect_text err 'no such file or built-in policy'
 
+mkdir folder
+expect_exit 2 "$PROGRAM" race folder
+expect_text err "folder: it's a folder"
+
+if [ -c /dev/full ]; then
+  expect_exit 3 sh -c '"$PROGRAM" race zones.txt -n 1 > /dev/full'
+  expect_text err 'the output is incomplete'
+fi
+
 expect_exit 0 "$PROGRAM" --help
 expect_text out usage
