@@ -24,7 +24,6 @@ pub proof fn turns_are_longest_chain(rows: [Int], limit: Int) {
 
   if rows.size > 0 {
     a_turn_shortens_chains(rows, limit)
-    is_empty_unless_someone_is_before(rows, limit)
     waiting_rows_are_before(rows, limit)
     turns_are_longest_chain(after_one_turn(rows), limit)
   }
@@ -47,7 +46,7 @@ proof fn a_turn_shortens_chains(rows: [Int], limit: Int) {
   }
 }
 
-pub proof fn is_empty_unless_someone_is_before(rows: [Int], limit: Int) {
+proof fn is_empty_unless_someone_is_before(rows: [Int], limit: Int) {
   claim (longest_chain(rows, limit) > 0) == rows.any(row => row < limit)
 }
 
@@ -59,15 +58,6 @@ pub proof fn more_rows_allow_more(rows: [Int], near: Int, far: Int) {
 // Allowing one more row adds at most that row's passengers.
 pub proof fn one_row_adds_its_own(rows: [Int], row: Int) {
   claim longest_chain(rows, row + 1) <= longest_chain(rows, row) + rows.count(other => other == row)
-}
-
-pub proof fn one_more(rows: [Int], row: Int, limit: Int) {
-  claim longest_chain(rows + [row], limit)
-    == if row < limit {
-      max(longest_chain(rows, limit), longest_chain(rows, row + 1) + 1)
-    } else {
-      longest_chain(rows, limit)
-    }
 }
 
 pub proof fn empty_rows_add_nothing(rows: [Int], near: Int, far: Int) {

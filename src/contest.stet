@@ -83,6 +83,7 @@ fn Results.record_fleet(edit self, times: FleetTimes, count: Size) {
   claim @has_added(old self, times.flights(count))
 
   for lane in 0..count {
+    // The lanes before this one have been counted.
     invariant @has_added(old self, times.flights(lane))
 
     spec before = self
@@ -141,8 +142,6 @@ fn Airport.fly(edit self, seed: u64, first: Int, end: Int, edit results: Results
   claim never allocates
 
   for flight in first..end {
-    invariant @setup() == (old self).setup()
-    invariant results.goes_up_to(@queue.size)
     invariant results.has_added(old results, @setup().flights(seed, first, flight))
 
     spec before = results
@@ -187,7 +186,6 @@ fn Airport.fly_fleets(
     invariant first <= next <= end
       and @setup() == (old self).setup()
       and fleet_hub.setup == @setup()
-    invariant results.goes_up_to(@queue.size)
     invariant results.has_added(old results, @setup().flights(seed, first, next))
 
     spec before = results

@@ -225,20 +225,12 @@ inline fn advance_a(edit a: Words, sum: Words, rest_of_sum: Words) {
 
   var rotated = zeros  // by 45 bits
   for limb in 0..4 {
-    invariant every done in 0..limb {
-      every lane in 0..lanes {
-        rotated[done][lane] == (a[(done + 2) % 4][lane] <<% 13) | (a[(done + 1) % 4][lane] >> 3)
-      }
-    }
-
     for lane in 0..lanes {
       rotated[limb][lane] = (a[(limb + 2) % 4][lane] <<% 13) | (a[(limb + 1) % 4][lane] >> 3)
     }
   }
 
-  prove every lane in 0..lanes { whole(rotated, lane) == whole(a, lane).rotate_left(45) } by {
-    limbs_rotate(a[0][lane], a[1][lane], a[2][lane], a[3][lane])
-  }
+  prove every lane in 0..lanes { whole(rotated, lane) == whole(a, lane).rotate_left(45) }
 
   mix_in(edit rotated, sum, rest_of_sum)
   copy_words(rotated, edit a)
@@ -353,7 +345,6 @@ inline fn Dice.correct(
 
   var left = in_doubt
   while left != 0 {
-    invariant @out_of_step != 0 or old @out_of_step == 0
     invariant every lane in 0..lanes {
       has_bit(left, lane)
         or (picks[lane] == scale_to_range(choices, draw_from(whole(b, lane)))
@@ -376,7 +367,6 @@ inline fn Dice.correct(
       whole_b |= u64(~flipped[limb][lane]) << (16 * limb)
     }
 
-    prove whole_b == whole(b, lane)
     draw = (whole_b *% 5).rotate_left(7) *% 9
     prove factor_table.by_choices[Int(choices)] == factors_for(Int(choices))
     proof exact_pick_is_right(draw, choices)

@@ -104,7 +104,6 @@ inline fn count_in_bands<n>(queues: [Ranks]) -> [u8; fleet.size] {
 
   var ones = [[u8(0); fleet.size]; n], twos = [[u8(0); fleet.size]; n]
   var fours = [[u8(0); fleet.size]; n]
-  proof starts_empty()
   for at, ranks in queues {
     invariant every band in 0..n {
       every lane in 0..fleet.size {
@@ -115,20 +114,6 @@ inline fn count_in_bands<n>(queues: [Ranks]) -> [u8; fleet.size] {
     // `start` is the row at which the search for a top to cover starts in this band, if it does.
     var occupied = [u8(0); fleet.size], start = [u8(0); fleet.size]
     for band in 0..n {
-      invariant every other in 0..n {
-        every lane in 0..fleet.size {
-          has_counts(
-            queues,
-            at + Int(other < band),
-            lane,
-            other,
-            ones[other][lane],
-            twos[other][lane],
-            fours[other][lane],
-          )
-        }
-      }
-
       invariant every lane in 0..fleet.size {
         (occupied[lane] < start[lane]) == search_enters(queues, at, lane, band)
       }

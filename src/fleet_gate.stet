@@ -177,6 +177,4 @@ proof fn call_one_more(
 
   shuffles.swaps_lose_nothing(members, fleet.picks_in(before, lane, members.size))
   prove queue_in(ahead + places, lane) == queue_in(ahead, lane) + queue_in(places, lane)
-  prove gate.ranks[..span.end] == gate.ranks[..span.start] + members
-  prove gate.spans[..called + 1][..called] == gate.spans[..called]
 }

@@ -33,8 +33,6 @@ pub simd fn count_piles(edit queues: [Ranks]) -> Turns {
     var tops = [[nobody; fleet.size]; piles_per_pass]
     spec line = queues[first..]
     for at, edit ranks in queues[first..] {
-      invariant queues[first + at..] == line[at..]
-
       // Whoever is first in line is always dealt, so each pass shortens the line.
       invariant every lane in 0..fleet.size {
         (if at == 0 { tops[piles_per_pass - 1][lane] } else { queues[first][lane] }) == nobody
@@ -55,12 +53,6 @@ pub simd fn count_piles(edit queues: [Ranks]) -> Turns {
     for pile in 0..piles_per_pass {
       invariant every lane in 0..fleet.size { started[lane] == min(pile, turns_left(line, lane)) }
 
-      prove every lane in 0..fleet.size {
-        (tops[pile][lane] != nobody) == (pile < turns_left(line, lane))
-      } by {
-        pass_counts_turns(line, queues[first..], tops, lane)
-      }
-
       for lane in 0..fleet.size { started[lane] += u8(tops[pile][lane] != nobody) }
     }
 
@@ -72,8 +64,6 @@ pub simd fn count_piles(edit queues: [Ranks]) -> Turns {
 
     for lane in 0..fleet.size { piles[lane] += started[lane] }
     while first < queues.size and is_vacant(queues[first]) {
-      invariant queues.size - first < line.size or every rank in queues[first] { rank == nobody }
-      invariant queues.size - first <= line.size and first <= queues.size
       invariant every lane in 0..fleet.size {
         piles[lane] + turns_left(queues[first..], lane) == turns_left(old queues, lane)
       }

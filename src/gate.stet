@@ -68,11 +68,7 @@ pub proof fn every_queue_is_legal(gate: Gate, rng: Rng) {
   claim holds_everyone_once(gate.queue(rng), gate.group_of.size)
   claim is_in_group_order(gate.queue(rng), gate.group_of)
 
-  prove gate.spans[..gate.spans.size] == gate.spans
-    and gate.by_group[..gate.by_group.size] == gate.by_group
-
   places_keep_their_groups(gate, gate.spans.size, rng)
-  prove is_permutation(gate.queue(rng), gate.by_group)
 }
 
 proof fn places_keep_their_groups(gate: Gate, called: Int, rng: Rng) {
@@ -92,8 +88,6 @@ proof fn places_keep_their_groups(gate: Gate, called: Int, rng: Rng) {
     order = shuffled(members, after_spans(gate.spans[..called - 1], rng))
     places_keep_their_groups(gate, called - 1, rng)
     prove queue == lined_up(gate.by_group, gate.spans[..called - 1], rng) + order
-    prove gate.by_group[..end] == gate.by_group[..span.start] + members
-    permutation_all(order, members, passenger => gate.group_of.get(passenger) == span.group)
   }
 }
 
@@ -134,12 +128,9 @@ fn group_spans(groups: [Group]) -> List<Span> {
   var spans = List<Span>(), start: Size = 0
   for at, group in groups {
     invariant fill_places(spans, start) and start <= at
-    invariant start == at or at < groups.size
     invariant if at < groups.size {
       every earlier in start..at { groups[earlier] == groups[at] }
     }
-
-    invariant if spans.last() is some(span) and start < groups.size { span.group != groups[start] }
 
     if at + 1 == groups.size or groups[at + 1] != group {
       spans.push(Span { group, start, end: at + 1 })
@@ -167,7 +158,6 @@ pub fn Gate.line_up(self, edit rng: Rng, edit queue: [Passenger]) {
     invariant queue[done..] == @by_group[done..]
     invariant rng == after_spans(@spans[..called], old rng)
 
-    prove queue[span.start..span.end] == @by_group[span.start..span.end]
     proof shuffles.matches_library(queue[span.start..span.end], rng)
     if span.end - span.start > 1 { rng.shuffle(edit queue[span.start..span.end]) }
   }

@@ -58,7 +58,6 @@ proof fn deal_one_more(rows: [Int], row: Int, pile: Int) {
     == pile_tops(rows)[..pile] + [row] + pile_tops(rows)[min(pile + 1, pile_tops(rows).size)..]
 
   if pile > 0 {
-    prove pile_tops(rows)[0] <= row
     prove is_blocked(row, rows)  // The first pile's top is in their way, so they wait a turn.
     deal_one_more(after_one_turn(rows), row, pile - 1)
   }

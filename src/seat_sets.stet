@@ -35,8 +35,6 @@ pub fn for_cabin<n>(cabin: Cabin) -> SeatSets<n>? {
   var of_passenger = List<SeatBits<n>>()
   for passenger, row in cabin.row_of {
     next_row = cabin.row_of.partition_point(other => other <= row)
-    proof row_start_splits_seats(cabin.row_of, row + 1)
-    prove next_row == row_start(cabin.row_of, row + 1)
     of_passenger.push(SeatBits { own: one_bit<n>(passenger), next_row: one_bit<n>(next_row) })
   }
 
@@ -61,8 +59,8 @@ pub fn SeatSets.count_piles(self, queue: [Passenger]) -> Size {
   claim never allocates
 
   var tops = [u64(0); n]
-  proof starts_empty(tops, @row_of)
   for at, passenger in queue {
+    // In front of any row, the set has as many seats as the longest chain there has passengers.
     invariant are_tops_of(tops, queue[..at], @row_of)
 
     bits = @of_passenger[passenger]
@@ -70,9 +68,8 @@ pub fn SeatSets.count_piles(self, queue: [Passenger]) -> Size {
     spec start = row_start(@row_of, @row_of[passenger] + 1)
     var borrow = u64(0)
     for k in 0..n {
+      // A borrow means that the search for a top to cover is still going.
       invariant borrow == Int(start < k * word_bits and is_searched(before, start, k * word_bits))
-      invariant every later in k..n { tops[later] == before[later] }
-      invariant every done in 0..k { is_word_dealt(before, passenger, start, done, tops[done]) }
 
       proof deal_in_word(before, passenger, start, k, bits.own[k], bits.next_row[k] | borrow)
 

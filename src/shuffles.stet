@@ -74,8 +74,6 @@ pub proof fn matches_library(items: [Size], rng: Rng) {
       if picks.size < last {
         apply_swaps(swapped, picks) == apply_swaps(swapped[..last], picks) + [swapped[last]]
       }
-    } by {
-      swaps_leave_last(swapped, picks)
     }
 
     prove really_shuffled(items, rng).0
@@ -92,9 +90,7 @@ pub proof fn swaps_lose_nothing<T: Exact>(items: [T], picks: [Int]) {
   place = picks.size
   if 0 < place < items.size and 0 <= picks[place - 1] <= place {
     swapped = items.swapped(place, picks[place - 1])
-    permutation_swapped(items, place, picks[place - 1])
     swaps_lose_nothing(swapped, picks[..place - 1])
-    permutation_transitive(apply_swaps(items, picks), swapped, items)
   }
 }
 
@@ -110,6 +106,5 @@ proof fn swaps_leave_last<T: Exact>(items: [T], picks: [Int]) {
   if place > 0 and 0 <= picks[place - 1] <= place {
     swapped = items.swapped(place, picks[place - 1])
     swaps_leave_last(swapped, picks[..place - 1])
-    prove swapped[..last] == items[..last].swapped(place, picks[place - 1])
   }
 }

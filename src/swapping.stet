@@ -26,18 +26,11 @@ pub fn Benches.shuffle(edit self, ranks: [Rank], edit both_dice: FleetDice, edit
   claim is_shuffle(places, ranks, old both_dice, both_dice)
 
   for half in 0..2 {
-    invariant every other in half..2 { both_dice[other] == (old both_dice)[other] }
-    invariant every done in 0..half {
-      both_dice[done].has_rolled((old both_dice)[done], ranks.size)
-    }
-
     invariant every lane in 0..half * dice.lanes {
       queue_in(places, lane) == apply_swaps(ranks, fleet.picks_in(old both_dice, lane, ranks.size))
     }
 
-    spec before = places
     @shuffle_half(ranks, edit both_dice[half], half, edit places)
-    prove every lane in 0..half * dice.lanes { queue_in(places, lane) == queue_in(before, lane) }
   }
 }
 
@@ -84,8 +77,7 @@ simd fn Benches.shuffle_half(
     prove are_picks(picks, start, ranks.size, place)
     spec drawn_from -= 1
     for lane in 0..dice.lanes { waiting[place % 2][lane] = picks[lane] }
-    due = Int(place) + 1
-    prove waiting[place % 2] == picks
+    due = place + 1
     if due < places.size {
       spec (benches, line) = (self, places)
       @settle(due, waiting[due % 2], half, edit places[due])
@@ -100,7 +92,6 @@ simd fn Benches.shuffle_half(
         self,
         places[due],
       )
-      prove places == line.with_item_at(due, places[due])
     }
   })
 
@@ -117,7 +108,6 @@ simd fn Benches.shuffle_half(
     self,
     places[1],
   )
-  prove places == line_at_two.with_item_at(1, places[1])
 
   spec (one_left, line_at_one) = (self, places)
   @settle(0, [Place(0); dice.lanes], half, edit places[0])
@@ -132,7 +122,6 @@ simd fn Benches.shuffle_half(
     self,
     places[0],
   )
-  prove places == line_at_one.with_item_at(0, places[0])
   prove every lane in half * dice.lanes..(half + 1) * dice.lanes {
     queue_in(places, lane) == apply_swaps(ranks, start.picks(lane % dice.lanes, ranks.size))
   } by {
@@ -153,19 +142,6 @@ inline fn Benches.settle(
 
   for at in 0..bench_count {
     invariant every other in at..bench_count { @all[other] == (old @all)[other] }
-    invariant every done in 0..at {
-      has_moved((old @all)[done], @all[done], place, picks, done, 0)
-    }
-
-    invariant every lane, rank in settled {
-      own = lane - half * dice.lanes
-      rank
-        == if 0 <= own < bench_lanes * at {
-          (old self).rank_at(own, picks[own])
-        } else {
-          (old settled)[lane]
-        }
-    }
 
     edit bench = @all[at]
     spec before = bench

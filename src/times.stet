@@ -22,7 +22,6 @@ pub fn Times.record(edit self, turns: Size) {
     @taking(other) == (old self).taking(other) + Int(other == turns)
   }
 
-  proof no_count_exceeds_total(@flights_taking, turns)
   @flights_taking[turns] += 1
 }
 
@@ -47,16 +46,7 @@ pub fn Times.add(edit self, other: Times) {
     @taking(turns) == (old self).taking(turns) + other.taking(turns)
   }
 
-  for turns, flights in other.flights_taking {
-    proof no_count_exceeds_total(old @flights_taking, turns)
-    proof no_count_exceeds_total(other.flights_taking, turns)
-    @flights_taking[turns] += flights
-  }
-}
-
-proof fn no_count_exceeds_total(counts: [Int], at: Int) {
-  require 0 <= at < counts.size, every count in counts { count >= 0 }
-  claim counts[at] <= counts.sum()
+  for turns, flights in other.flights_taking { @flights_taking[turns] += flights }
 }
 
 pub fn Times.flights(self) -> Int { @flights_taking.sum() }
@@ -103,8 +93,6 @@ fn Times.nth_fastest(self, rank: Int) -> Size {
 
   var boarded = 0
   for turns, flights in @flights_taking {
-    invariant boarded == @flights_taking[..turns].sum() and 0 <= boarded < rank
-
     boarded += flights
     if boarded >= rank { return turns }
   }

@@ -50,7 +50,6 @@ pub simd fn Roster.shuffle(self, edit both_dice: FleetDice, edit places: [Ranks]
   places[0] = [0; fleet.size]
   for half in 0..2 {
     invariant places[0] == [0; fleet.size]
-    invariant every other in half..2 { both_dice[other] == (old both_dice)[other] }
     invariant every done in 0..half {
       both_dice[done].has_rolled((old both_dice)[done], places.size)
         and has_picks(places, (old both_dice)[done], done, 1)
@@ -117,8 +116,6 @@ inline fn trace_origins(edit places: [Places]) {
 
     var origins = [[u8(0); fleet.size]; block]
     for i in 0..block {
-      invariant every k in 0..i { is_traced(origins[k], old places, first + k, first + i) }
-
       for earlier in 0..block {
         invariant every k in 0..i {
           is_traced(origins[k], old places, first + k, first + i + Int(k < earlier))
@@ -142,11 +139,7 @@ inline fn trace_origins(edit places: [Places]) {
       }
     }
 
-    for i in 0..block {
-      invariant is_traced_up_to(places, old places, first + i)
-
-      copy_row(origins[i], edit places[first + i])
-    }
+    for i in 0..block { copy_row(origins[i], edit places[first + i]) }
 
     first += block
   }

@@ -105,7 +105,4 @@ proof fn flights_decide_results(one: Results, other: Results, flown: [Flight], m
     one.policy.taking(turns) == other.policy.taking(turns)
       and one.shuffled.taking(turns) == other.shuffled.taking(turns)
   }
-
-  prove one.policy.flights_taking == other.policy.flights_taking
-  prove one.shuffled.flights_taking == other.shuffled.flights_taking
 }

@@ -78,15 +78,6 @@ proof fn seeds_as_library(seed: u64, first_flight: u64, lane: Int) {
     )
 }
 
-proof fn limbs_rotate(l0: u16, l1: u16, l2: u16, l3: u16) {
-  claim joined(l0, l1, l2, l3).rotate_left(45) == joined(
-    (l2 <<% 13) | (l1 >> 3),
-    (l3 <<% 13) | (l2 >> 3),
-    (l0 <<% 13) | (l3 >> 3),
-    (l1 <<% 13) | (l0 >> 3),
-  )
-}
-
 spec fn after_draw(rng: Rng) -> Rng {
   var own = rng
   _ = own.next()
@@ -105,8 +96,6 @@ proof fn kept_draw_is_library_pick(rng: Rng, choices: Int) {
 
   (a, b, c, d) = rng.stand_in()
   prove shuffles.after_pick(rng, choices) == after_draw(rng)
-  prove after_draw(rng).stand_in()
-    == (a ^ d ^ b, b ^ c ^ a, c ^ a ^ (b <<% 17), (d ^ b).rotate_left(45))
   three_rules_are_a_step(a, b, c, d)
 }
 
@@ -143,9 +132,7 @@ proof fn top_falls_short(l0: u16, l1: u16, l2: u16, l3: u16) {
     < 9 * (1 << 45)
 
   b = joined(l0, l1, l2, l3)
-  five = b *% 5
   prove b == l0 + l1 * (1 << 16) + l2 * (1 << 32) + l3 * (1 << 48)
-  prove five.rotate_left(7) == five * 128 % (1 << 64) + five / (1 << 57)
 }
 
 proof fn wide_gap_settles_pick(draw: Int, top: Int, choices: Int) {
@@ -172,7 +159,6 @@ proof fn estimate_is_right(l0: u16, l1: u16, l2: u16, l3: u16, choices: PlaceCou
   }
 
   top_falls_short(l0, l1, l2, l3)
-  prove top *% u16.wrap(-choices) == (-Int(top) * choices).floor_mod(1 << 16)
   if top *% u16.wrap(-choices) > choices + choices / 8 + 1 {
     wide_gap_settles_pick(draw_from(joined(l0, l1, l2, l3)), top, choices)
   }

@@ -79,18 +79,12 @@ proof fn any_order_fits(queue: [Int], ranks: [Int], bands: Int) {
   claim fits_bands(queue, bands)
   claim longest_chain(queue, 1) == ranks.count(rank => rank == 0)
 
-  prove every rank in queue { 0 <= rank <= 8 * bands }
-
   front_row_is_a_chain(queue)
 }
 
 proof fn front_row_is_a_chain(queue: [Int]) {
   require every rank in queue { rank >= 0 }
   claim longest_chain(queue, 1) == queue.count(rank => rank == 0)
-}
-
-proof fn starts_empty() {
-  claim every bit in 0..8 { Digits { ones: 0, twos: 0, fours: 0 }.count(bit) == 0 }
 }
 
 // The subtraction's borrow, which begins at `start`, gets as far as this bit.
@@ -155,17 +149,10 @@ proof fn borrow_is_the_search(queue: [Int], rank: Int, band: Int, before: Digits
 
   start = start_in_band(queue, rank, band)
   band_bit_is_single(rank, band, bit)
-  band_bit_is_single(0, 0, bit)
   borrow_moves_on(before.ones, before.twos, before.fours, start, max(bit - 1, 0))
   if bit > 0 {
     borrow_is_the_search(queue, rank, band, before, bit - 1)
-    prove before.count(bit - 1) == tops_in_row(queue, 8 * band + bit)
-    chains.more_rows_allow_more(queue, 8 * band + bit, 8 * band + bit + 1)
     if rank < 8 * band + bit { chains.more_rows_allow_more(queue, rank + 1, 8 * band + bit) }
-    if rank < 8 * band {
-      chains.more_rows_allow_more(queue, rank + 1, 8 * band + 1)
-      chains.more_rows_allow_more(queue, 8 * band + 1, 8 * band + bit)
-    }
   }
 }
 
@@ -175,8 +162,6 @@ proof fn newcomer_covers_first_top(queue: [Int], rank: Int, row: Int) {
       + Int(row == rank)
       - Int(tops_in_row(queue, row) > 0 and search_reaches(queue, rank, row))
 
-  chains.one_more(queue, rank, row)
-  chains.one_more(queue, rank, row + 1)
   chains.more_rows_allow_more(queue, row, row + 1)
   if rank < row { chains.more_rows_allow_more(queue, rank + 1, row) }
 }
@@ -186,10 +171,6 @@ proof fn own_row_has_room(queue: [Int], at: Int, row: Int) {
   claim tops_in_row(queue[..at], row) < max_count
 
   chains.one_row_adds_its_own(queue[..at], row)
-  count_join(queue[..at], queue[at..], other => other == row)
-  prove queue[..at] + queue[at..] == queue
-  prove queue[at..][0] == row
-  count_range(queue[at..], other => other == row)
 }
 
 proof fn deal_in_band(
@@ -218,9 +199,6 @@ proof fn deal_in_band(
   prove queue_in(queues, lane)[at] == rank and rank % 64 == rank
   prove start == start_in_band(ahead, rank, band) and own_bits[band][rank % 64] == added
   prove ahead_of(queues, at + 1, lane) == ahead + [Int(rank)]
-  unfold has_counts(queues, at, lane, band, ones, twos, fours)
-  band_bit_is_single(rank, band, 0)
-  prove start & (start -% 1) == 0
   borrow_is_the_search(ahead, rank, band, before, 8)
   borrow_moves_on(ones, twos, fours, start, 0)
   prove every bit in 0..8 {
@@ -241,16 +219,5 @@ proof fn add_up_band(queues: [Ranks], lane: Int, band: Int, ones: u8, twos: u8, 
   claim tops_in_bands(queue_in(queues, lane), band + 1)
     == tops_in_bands(queue_in(queues, lane), band) + band_total(ones, twos, fours)
 
-  digits = Digits { ones, twos, fours }
-  unfold has_counts(queues, queues.size, lane, band, ones, twos, fours)
   prove ahead_of(queues, queues.size, lane) == queue_in(queues, lane)
-  prove band_total(ones, twos, fours)
-    == digits.count(0)
-      + digits.count(1)
-      + digits.count(2)
-      + digits.count(3)
-      + digits.count(4)
-      + digits.count(5)
-      + digits.count(6)
-      + digits.count(7) by bits
 }

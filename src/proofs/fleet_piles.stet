@@ -57,37 +57,17 @@ proof fn deal_one_more(
   require 0 <= lane < fleet.size, is_pass(line, left, before, lane)
   require is_dealt(dealt, before, still_in_line, after, lane)
   claim is_pass(line + [dealt], left + [still_in_line], after, lane)
-
-  ahead = queue_in(line, lane)
-  waiting = queue_in(left, lane)
-  rank = Int(dealt[lane])
-  unfold is_pass(line, left, before, lane)
-  prove queue_in(line + [dealt], lane) == ahead + [rank]
-  prove queue_in(left + [still_in_line], lane) == waiting + [Int(still_in_line[lane])]
-  prove every limit in 0..=nobody {
-    is_pass_before(ahead + [rank], waiting + [Int(still_in_line[lane])], after, lane, limit)
-  } by {
-    prove is_pass_before(ahead, waiting, before, lane, limit)
-    if rank < limit { prove is_pass_before(ahead, waiting, before, lane, rank + 1) }
-    chains.one_more(ahead, rank, limit)
-    chains.one_more(waiting, still_in_line[lane], limit)
-  }
 }
 
 proof fn pass_counts_turns(line: [Ranks], left: [Ranks], tops: Tops, lane: Int) {
   require 0 <= lane < fleet.size, is_pass(line, left, tops, lane)
   claim every pile, top in tops { (top[lane] != nobody) == (pile < turns_left(line, lane)) }
   claim turns_left(left, lane) == max(turns_left(line, lane) - piles_per_pass, 0)
-
-  unfold is_pass(line, left, tops, lane)
-  prove is_pass_before(queue_in(line, lane), queue_in(left, lane), tops, lane, nobody)
 }
 
 proof fn vacancy_takes_no_turn(queues: [Ranks], lane: Int) {
   require 0 <= lane < fleet.size, queues.size > 0, queues[0][lane] == nobody
   claim turns_left(queues[1..], lane) == turns_left(queues, lane)
-
-  prove queue_in(queues[1..], lane) == queue_in(queues, lane)[1..]
 
   first_is_beyond(queue_in(queues, lane), nobody)
 }

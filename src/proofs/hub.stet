@@ -30,12 +30,7 @@ proof fn shuffles_keep_rows(gate: Gate, row_of: [Row], called: Int, rng: Rng) {
     members = gate.by_group[span.start..span.end]
     order = shuffles.shuffled(members, after_spans(gate.spans[..called - 1], rng))
     shuffles_keep_rows(gate, row_of, called - 1, rng)
-    prove is_one_row(rows, span)
-    prove every at, passenger in members { (row_of.get(passenger) else 0) == rows[span.start + at] }
     permutation_all(order, members, passenger => (row_of.get(passenger) else 0) == rows[span.start])
-    prove rows_of(order, row_of) == rows[span.start..span.end]
-    prove lined_up(gate.by_group, gate.spans[..called], rng)
-      == lined_up(gate.by_group, gate.spans[..called - 1], rng) + order
   }
 }
 
@@ -47,7 +42,6 @@ proof fn swaps_move_ranks(queue: [Passenger], rank_of: [Rank], picks: [Int]) {
   place = picks.size
   if 0 < place < queue.size and 0 <= picks[place - 1] <= place {
     swapped = queue.swapped(place, picks[place - 1])
-    prove ranks_of(queue, rank_of).swapped(place, picks[place - 1]) == ranks_of(swapped, rank_of)
     swaps_move_ranks(swapped, rank_of, picks[..place - 1])
   }
 }
@@ -61,7 +55,6 @@ proof fn lining_up_moves_ranks(queue: [Passenger], rank_of: [Rank], spans: [Span
     earlier = spans[..spans.size - 1]
     members = queue[span.start..span.end]
     lining_up_moves_ranks(queue, rank_of, earlier, rng)
-    prove ranks_of(queue, rank_of)[span.start..span.end] == ranks_of(members, rank_of)
     swaps_move_ranks(members, rank_of, shuffles.picks_for(after_spans(earlier, rng), members.size))
   }
 }
@@ -87,10 +80,6 @@ proof fn ranks_chain_as_rows(
     ahead = queue[..queue.size - 1]
     ranks_chain_as_rows(ahead, rank_of, row_of, rank_limit, row_limit)
     ranks_chain_as_rows(ahead, rank_of, row_of, rank_of[last] + 1, row_of[last] + 1)
-    prove ranks_of(queue, rank_of) == ranks_of(ahead, rank_of) + [rank_of[last]]
-    prove rows_of(queue, row_of) == rows_of(ahead, row_of) + [Int(row_of[last])]
-    chains.one_more(ranks_of(ahead, rank_of), rank_of[last], rank_limit)
-    chains.one_more(rows_of(ahead, row_of), row_of[last], row_limit)
   }
 }
 
@@ -152,5 +141,4 @@ proof fn queues_are_the_gates(
   }
 
   everyone_has_their_rank(gate.by_group, rank_of)
-  prove is_permutation(fast.ranks, rank_of) and fast.ranks[..fast.ranks.size] == fast.ranks
 }

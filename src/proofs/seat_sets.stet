@@ -57,16 +57,6 @@ proof fn row_start_splits_seats(row_of: [Row], row: Int) {
   if row_of.size > 0 { row_start_splits_seats(row_of[..row_of.size - 1], row) }
 }
 
-proof fn starts_empty(tops: [u64], row_of: [Row]) {
-  require every word in tops { word == 0 }
-  claim are_tops_of(tops, [], row_of)
-
-  zero_has_no_bits()
-  prove every row: Int { seats_before(tops, row_start(row_of, row)) == 0 } by {
-    gap_adds_nothing(tops, 0, row_start(row_of, row))
-  }
-}
-
 proof fn gap_adds_nothing(tops: [u64], start: Int, end: Int) {
   decreases end
   require 0 <= start <= end
@@ -88,11 +78,7 @@ proof fn clear_bits_are_gap(tops: [u64], k: Int, from: Int, to: Int) {
   require 0 <= k < tops.size, 0 <= from < word_bits, from <= to <= word_bits
   claim is_clear(tops[k], from, to) == is_searched(tops, k * word_bits + from, k * word_bits + to)
 
-  if from < to {
-    clear_bits_are_gap(tops, k, from, to - 1)
-    borrow_drops_first_bit(tops[k], from, to - 1)
-    prove has_seat(tops, k * word_bits + to - 1) == has_bit(tops[k], to - 1)
-  }
+  if from < to { clear_bits_are_gap(tops, k, from, to - 1) }
 }
 
 proof fn borrow_drops_first_bit(word: u64, from: Int, bit: Int) {
@@ -103,12 +89,6 @@ proof fn borrow_drops_first_bit(word: u64, from: Int, bit: Int) {
   claim if from <= bit {
     is_clear(word, from, bit + 1) == (is_clear(word, from, bit) and not has_bit(word, bit))
   } by bits
-}
-
-proof fn own_bit_is_added(word: u64, seat: Int, k: Int, bit: Int) {
-  require 0 <= bit < word_bits
-  claim has_bit(word | word_with(seat, k), bit)
-    == (has_bit(word, bit) or seat == k * word_bits + bit)
 }
 
 proof fn deal_in_word(tops: [u64], newcomer: Int, start: Int, k: Int, own: u64, subtrahend: u64) {
@@ -127,14 +107,11 @@ proof fn deal_in_word(tops: [u64], newcomer: Int, start: Int, k: Int, own: u64, 
   if subtrahend != 0 {
     prove subtrahend == u64(1) << from
     borrow_drops_first_bit(tops[k], from, 0)
-    clear_bits_are_gap(tops, k, from, word_bits)
   }
 
   prove every bit in 0..word_bits {
     has_bit(kept | own, bit) == is_top_after(tops, newcomer, start, first + bit)
   } by {
-    own_bit_is_added(kept, newcomer, k, bit)
-    prove has_seat(tops, first + bit) == has_bit(tops[k], bit)
     if subtrahend != 0 {
       borrow_drops_first_bit(tops[k], from, bit)
       if from <= bit { clear_bits_are_gap(tops, k, from, bit) }
@@ -162,12 +139,6 @@ proof fn comes_only_once(queue: [Passenger], at: Int, passenger: Int) {
   claim every earlier in 0..at { queue[earlier] != passenger }
 
   prove queue.count(other => other == passenger) == 1
-
-  count_join(queue[..at], queue[at..], other => other == passenger)
-  prove queue[..at] + queue[at..] == queue
-  prove queue[at..][0] == passenger
-  count_range(queue[at..], other => other == passenger)
-  count_range(queue[..at], other => other == passenger)
 }
 
 proof fn deal_one_more(before: [u64], after: [u64], queue: [Passenger], at: Int, row_of: [Row]) {
@@ -184,29 +155,20 @@ proof fn deal_one_more(before: [u64], after: [u64], queue: [Passenger], at: Int,
   own_row = row_of[newcomer]
   start = row_start(row_of, own_row + 1)
   ahead = rows_of(queue[..at], row_of)
-  unfold are_tops_of(before, queue[..at], row_of)
-  row_start_splits_seats(row_of, own_row + 1)
   prove not queue[..at].has(newcomer) by { comes_only_once(queue, at, newcomer) }
 
   prove every seat in 0..word_bits * after.size {
     has_seat(after, seat) == is_top_after(before, newcomer, start, seat)
-  } by {
-    unfold is_word_dealt(before, newcomer, start, seat / word_bits, after[seat / word_bits])
   }
 
   prove rows_of(queue[..at + 1], row_of) == ahead + [Int(own_row)]
-  prove seats_before(before, start) == longest_chain(ahead, own_row + 1)
   prove every row: Int {
     seats_before(after, row_start(row_of, row)) == longest_chain(ahead + [Int(own_row)], row)
   } by {
     end = row_start(row_of, row)
     row_start_splits_seats(row_of, row)
-    prove seats_before(before, end) == longest_chain(ahead, row)
     count_after_deal(before, after, newcomer, start, end)
-    if own_row < row {
-      prove start <= end
-      gap_adds_nothing(before, start, end)
-    }
+    if own_row < row { gap_adds_nothing(before, start, end) }
   }
 }
 

@@ -119,34 +119,6 @@ proof fn settling_is_a_swap(
   require are_picks(picks, start, ranks.size, place)
   require has_settled(before, places[place], after, row, place, picks, half)
   claim is_settled(after, places.with_item_at(place, row), ranks, start, half, place)
-
-  unfold is_settled(before, places, ranks, start, half, place + 1)
-  prove every lane in 0..dice.lanes {
-    every at, rank in swapped_from(ranks, start.picks(lane, ranks.size), place) {
-      rank
-        == if at < place {
-          after.rank_at(lane, at)
-        } else {
-          places.with_item_at(place, row)[at][half * dice.lanes + lane]
-        }
-    }
-  } by {
-    pick = Int(picks[lane])
-    list = swapped_from(ranks, start.picks(lane, ranks.size), place + 1)
-    prove pick == pick_at(start.picks(lane, ranks.size), place) and pick <= place
-    prove swapped_from(ranks, start.picks(lane, ranks.size), place) == list.swapped(place, pick)
-    prove list[pick] == before.rank_at(lane, pick) and list[place] == before.rank_at(lane, place)
-    prove row[half * dice.lanes + lane] == list[pick]
-    prove has_moved(
-      before.all[lane / bench_lanes],
-      after.all[lane / bench_lanes],
-      place,
-      picks,
-      lane / bench_lanes,
-      0,
-    )
-    prove after.rank_at(lane, at) == before.rank_at(lane, if at == pick { place } else { at })
-  }
 }
 
 proof fn the_rest_is_apply_swaps(ranks: [Rank], swaps: [Int], first: Int) {
@@ -155,10 +127,7 @@ proof fn the_rest_is_apply_swaps(ranks: [Rank], swaps: [Int], first: Int) {
   claim apply_swaps(swapped_from(ranks, swaps, first), swaps[..first - 1])
     == apply_swaps(ranks, swaps)
 
-  if first < ranks.size {
-    the_rest_is_apply_swaps(ranks, swaps, first + 1)
-    prove swaps[..first][..first - 1] == swaps[..first - 1]
-  }
+  if first < ranks.size { the_rest_is_apply_swaps(ranks, swaps, first + 1) }
 }
 
 proof fn all_settled_is_shuffle(
@@ -177,8 +146,5 @@ proof fn all_settled_is_shuffle(
     == apply_swaps(ranks, start.picks(lane, ranks.size))
 
   swaps = start.picks(lane, ranks.size)
-  unfold is_settled(benches, places, ranks, start, half, 0)
   the_rest_is_apply_swaps(ranks, swaps, 1)
-  prove swapped_from(ranks, swaps, 0) == swapped_from(ranks, swaps, 1)
-  prove queue_in(places, half * dice.lanes + lane) == swapped_from(ranks, swaps, 0)
 }

@@ -49,8 +49,6 @@ proof fn origins_give_shuffle(
 
   claim queue_in(places, lane) == apply_swaps(ranks, swaps)
 
-  prove swaps[..ranks.size - 1] == swaps
-
   shuffles.swaps_lose_nothing(ranks, swaps)
   prove every place, row in places { row[lane] == apply_swaps(ranks, swaps)[place] } by {
     trace_first_swaps(ranks, picks, swaps, lane, place, ranks.size)
@@ -76,9 +74,7 @@ proof fn trace_first_swaps(
   claim 0 <= origin and (place >= end or origin < end)
   claim apply_swaps(ranks, swaps[..end - 1]).get(place) == ranks[origin]
 
-  prove picks[end - 1][lane] == queue_in(picks, lane)[end - 1]
   if end > 1 {
-    prove swaps[..end - 1][..end - 2] == swaps[..end - 2]
     trace_first_swaps(ranks.swapped(end - 1, swaps[end - 2]), picks, swaps, lane, place, end - 1)
   }
 }
