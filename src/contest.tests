@@ -80,6 +80,15 @@ test "so does one in which a flight's dice fall out of step" {
   expect_same_as_slow_contest([[1, 2], [2, 1], [1, 1]], 100, seed)
 }
 
+// A hub that always left its flights to the plain path would meet every claim, and only be slow.
+test "a fleet boards ordinary flights itself" {
+  policy = Policy(List.filled_by(each(17, 55, 170), row => List.filled(6, Group(row / 5))))
+  airport = Airport(policy)
+  var fleet_hub = hub.for_cabin(policy.cabin, airport.policy_gate, airport.open_gate)
+    else panic("the cabin suits a fleet")
+  expect fleet_hub.fly(1, 0) is not none
+}
+
 test "another seed gives another contest" {
   policy = Policy([[2, 2], [2, 1], [1, 1]])
   expect race(policy, 1000, 7) == race(policy, 1000, 7)
