@@ -72,34 +72,50 @@ the very rare case that one of its random numbers has to be drawn again.
 
 ## What's proved
 
-For every cabin:
+These hold for every policy, seed and number of flights, on the plain path and in a fleet alike.
+src/flights.stet says what each flight should come to, and the claims on `race` in src/contest.stet
+tie a contest's results to that.
 
-- Wins, ties and losses add up to the number of flights, and so do each side's recorded times.
-- Shuffling, scoring and recording a flight allocate no memory.
+- Each side's time in a flight is what the turn-by-turn simulation in src/aisle.stet gives for its
+  queue. That's also the length of the queue's longest chain of blockers.
+- Each queue holds every passenger exactly once. In your policy's, nobody is ahead of someone whom
+  the policy put in an earlier group.
+- Your policy's queue is the `random` library's shuffle of each whole group. The opponent's is its
+  shuffle of the whole cabin, which your groups can't affect.
+- The wins, ties and losses, and each side's number of flights for each time, count every flight
+  once.
+- The results are the same as those of boarding one flight at a time on one core.
+- A contest ends, and doesn't panic, as long as it fits in memory.
+- The best, median, "95% within" and worst times are right for those counts.
 
-For the plain path alone. **That a fleet, which boards every cabin of a usual size, gives the same
-results as the plain path is only tested.**
+The compiler also checks that shuffling, scoring and recording a flight allocate no memory, and that
+a contest reads no clock or other outside state.
 
-- Every queue that it scores holds each passenger exactly once.
-- Its gate never lines anyone up ahead of someone from an earlier group. That it's given your
-  policy's groups is only tested.
-- The binary-search patience sort gives the same time as the turn-by-turn simulation in
-  src/aisle.stet, for every queue. The bit set is only tested.
+A fleet lines up rows and not passengers, so the proof is that each of its flights has the rows, in
+order, of the queue above. A policy that leaves nothing to chance isn't lined up at all, and there
+the proof is that any of its queues would take the time that's recorded.
 
-Apart from the one about memory, these are about runs that finish. Indexes and sums that the compiler
-can't prove safe are checked at run time. The compiler also checks that a contest reads no clock or
-other outside state.
+The proofs start at a `Policy`, once it has been read, and stop at the counts and those four times.
+They're about the source code, so they rely on the compiler, on the libraries doing what they say,
+and on parallel work giving a plain loop's result. Outside a contest, indexes and sums that the
+compiler can't prove safe are checked at run time.
+
+The longer proofs are in src/proofs/, each named for its module. proofs/found/ is Stet's record of
+its slow searches. Proving everything afresh takes about three minutes.
 
 ## What's only tested
 
-- Each of a fleet's flights gets the library's random picks and the plain gate's queue, on generated
-  groups, on each side of every size at which the shuffle changes, and with seeds made to hit the
-  rarest draws.
-- A fleet's two ways of timing match a second, separately written simulation, on generated cabins
-  and at their limits. So does the bit set, also on every queue of every cabin of six passengers.
-- Whole contests match the plain path's, and a slow one that plays out each flight, down to each win
-  and each count.
-- Every order that the groups allow comes up about equally often at the plain gate.
-- A seed gives the same output again, on one core as on several, and as it did before the tuning. So it
-  does in the builds without AVX-512 and without vectors (test/processors.sh).
-- Reading seat maps, the built-in policies, the statistics, the chart and the report.
+- Reading seat maps, and the built-in policies.
+- The average, the standard deviation, the perfect policy's time, the verdict, the chart, the report
+  and the exit codes.
+- That src/aisle.stet means what the spec does. Each way of timing, and whole contests, are compared
+  with a second simulation that was written separately.
+- That the draw is fair. This rests on the library's generator, and tests find that every order of a
+  few passengers comes up about equally often.
+- That the built program gives the same output for a seed on one core as on several, and as earlier
+  versions did.
+- That it does so on other processors. test/processors.sh compares this machine's widest vector code
+  with a build that has no AVX-512, and with one that has no vectors. It can't run code that this
+  machine lacks the instructions for, such as arm64's.
+- That a million flights take seconds at most, and that a fleet boards ordinary flights itself,
+  and doesn't leave them to the plain path.
