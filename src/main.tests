@@ -137,6 +137,14 @@ test "show prints a seat map" with scenarios {
   })
 }
 
+test "a seat map's lines can end with a carriage return alone" with scenarios {
+  seat_map = each("3 3\r2 2\r1 1\r", "3 3  # front\r2 2\r1 1\r", "# mine\r3 3\r2 2\r1 1\r")
+  with_tool(() => {
+    expect run_command("race - -n 1", input: seat_map).stdout.lines().get(1)
+      == "6 passengers in 3 rows, called in 3 groups"
+  })
+}
+
 test "a seat map that can't be used" with scenarios {
   with_tool(() => {
     write_file("typo.txt", "1 1\n1 l\n")
