@@ -35,6 +35,60 @@ test "a map reads back as it was written" (rows: List<List<Group>>) {
   }
 }
 
+table LineEnd | characters: Str {
+  lf          | "\n"
+  cr_lf       | "\r\n"
+  cr          | "\r"
+}
+
+table Gap    | characters: Str {
+  space      | " "
+  tab        | "\t"
+  aisle      | "|"
+  wide_aisle | "  | "
+}
+
+type Seat { group: Group?, gap: Gap }
+
+// A line that has no seats isn't a row.
+type Line { is_indented: Bool, seats: List<Seat>, comment: List<u8>? }
+
+fn Line.written(self) -> List<u8> {
+  var bytes = List<u8>()
+  if @is_indented { bytes.extend(" \t") }
+  for seat in @seats {
+    bytes.extend(if seat.group is some(group) { "{group}" } else { "." })
+    bytes.extend(seat.gap.characters)
+  }
+
+  if @comment is some(comment) {
+    bytes.push('#')
+    bytes.extend(comment.filter(byte => byte is not '\r' | '\n'))
+  }
+
+  bytes
+}
+
+fn write_map(lines: [Line], end: LineEnd) -> List<u8> {
+  lines.flat_map(line => concat([line.written(), end.characters]))
+}
+
+test "how a map is laid out never changes its cabin or groups" (lines: List<Line>, end: LineEnd) {
+  rows = lines
+    .filter(line => not line.seats.is_empty())
+    .map(line => line.seats.filter_map(seat => seat.group))
+  if rows.all(groups => groups.is_empty()) {
+    expect parse(write_map(lines, end)) fails :no_passengers
+  } else {
+    expect parse(write_map(lines, end)) == Policy(rows)
+  }
+}
+
+test "however a map is laid out, a mistake is found on its line" (lines: List<Line>, end: LineEnd) {
+  expect parse(concat([write_map(lines, end), "x"])) fails :bad_seat(line_number, "x")
+    and line_number == lines.size + 1
+}
+
 test "any bytes are read or refused, without a panic" (bytes: List<u8>) {
   policy = parse(bytes) catch _ { return }
   expect policy.cabin.passenger_count() > 0
