@@ -23,6 +23,7 @@
 - With one seed, all policies for the same cabin meet the same shuffled queues.
 - A group is a whole number from 0 to 2^63 - 1, and gaps between groups mean nothing. A seed is from
   0 to 2^64 - 1.
+- A seat map's lines end with LF, CR LF or CR, and with nothing else.
 - In a seat map, `#` starts a comment and blank lines are skipped. A row of empty seats counts as a
   row, and a map with no passengers is refused.
 - A built-in policy's title comes before a file of the same name, which `./NAME` still reaches.

@@ -28,12 +28,14 @@ fn Policy.add_row(edit self, groups: [Group]) {
 pub type MapError = bad_seat(line_number: Int, word: Text) | no_passengers
 
 const byte_order_mark: [u8] = [0xEF, 0xBB, 0xBF]
+const line_ends = ascii_set("\r\n")
 
 // Reads a seat map. It takes bytes, so that a comment can be in any encoding.
 pub fn parse(seat_map: [u8]) -> Policy {
-  var policy = Policy {}, line_number = 0
-  for line in (seat_map.strip_prefix(byte_order_mark) else seat_map).split('\n') {
-    line_number += 1
+  var policy = Policy {}
+  text = (seat_map.strip_prefix(byte_order_mark) else seat_map).replace("\r\n", "\n")
+  for index, line in text.split_in(line_ends) {
+    line_number = index + 1
     (seats, _) = line.cut('#')
     if not seats.trim().is_empty() { policy.add_row(parse_row(seats, line_number)) }
   }
