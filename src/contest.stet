@@ -18,6 +18,9 @@ pub type FlightCount = Int where it >= 1, "has to be at least 1"
 // The flights are shared among the cores in at most this many batches.
 const max_batches = 64
 
+// Setting up a batch allocates, so more flights mustn't mean ever more batches.
+type BatchCount = Int where 1 <= it <= max_batches
+
 // A win is a flight that the policy boarded in fewer turns than the shuffled queue did.
 pub type Results {
   pub readonly policy: Times,
@@ -265,7 +268,7 @@ pub fn race(policy: Policy, flights: FlightCount, seed: u64) -> Results uses not
 
   airport = Airport(policy)
   flights_at_once = if fleet.rank_passengers(policy.cabin) is none { 1 } else { fleet.size }
-  batch_count = min(flights.ceil_div(flights_at_once), max_batches)
+  batch_count: BatchCount = min(flights.ceil_div(flights_at_once), max_batches)
   batches = parallel.filled_by(batch_count, batch => {
     first = batch_start(flights, batch_count, batch)
     fly_batch(airport, seed, first, batch_start(flights, batch_count, batch + 1))
