@@ -112,6 +112,19 @@ test "shuffled queues take as long as counting permutations says" {
   expect results.policy.flights_taking == [0, 24_000, 0, 0, 0]
 }
 
+// The report gives the fullest row's size as a perfect policy's time. Each wave here takes one seat
+// from every row, starting at the back.
+test "some policy always takes the perfect time, and none takes less" (map: SmallMap, seed: u64) {
+  any_policy = Policy(map.map(row => row.map(group => Group(group))))
+  in_waves = Policy(List.filled_by(map.size, row => {
+    List.filled_by(map[row].size, wave => Group((wave + 1) * map.size - row))
+  }))
+
+  perfect = any_policy.cabin.fullest_row_size()
+  expect race(in_waves, 3, seed).policy.flights_taking[perfect] == 3
+  expect race(any_policy, 3, seed).policy.summary().best >= perfect
+}
+
 test "the batches cover the largest number of flights" {
   expect batch_start(Int.max_value(), max_batches, 0) == 0
   expect batch_start(Int.max_value(), max_batches, max_batches) == Int.max_value()
