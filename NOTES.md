@@ -2,7 +2,12 @@
 
 ## Open questions
 - The spec gives no upper limit on a cabin or on the number of flights, so there's none. A cabin
-  that doesn't fit in memory ends the program. A million seats need up to 1.4 GB.
+  that doesn't fit in memory ends the program. A million seats need up to 1.4 GB. Should a huge
+  `--rows` or `--seats` be refused, so that a typo can't use up the machine's memory?
+- A seat map has no end mark, so one that's cut short races as a smaller cabin. Only the counts in
+  the report's heading show it. Should a map have to state its size?
+- A refusal quotes the bad word whole and as it is. For a binary file that can be megabytes, and a
+  no-break space looks like a plain one. Should the word be shortened, and such characters named?
 
 ## Rules that must always hold
 1. Every queue holds each passenger exactly once.

@@ -30,7 +30,8 @@ The last of those draws a histogram of each side's times, and then prints:
 
 `--flights N` sets the number of flights. Without `--seed`, each run picks a seed and prints it.
 The built-in policies use 17 rows of 6 seats, unless you give `--rows` or `--seats`. None of them is
-perfect there. The exit code is 2 for a bad command line or seat map, and 3 if output was lost.
+perfect there. The exit code is 2 for a bad command line or seat map, 3 if output was lost, and 102
+if memory ran out.
 
 ## Writing a policy
 
@@ -51,8 +52,9 @@ To start from a built-in policy, save its map, edit it, and race the file (or `-
 ## Speed
 
 On four cores with AVX-512, a million flights of 102 passengers take about 0.03 seconds, and a
-million of 550 about 0.3, in under 3 MB. With only AVX2 they take two to four times as long.
-test/evening.sh is the load that it's tuned on, which takes about 3 seconds.
+million of 550 about 0.3, in under 3 MB. With only AVX2 they take two to four times as long, and
+without it ten to fifteen. test/evening.sh is the load that it's tuned on, which takes about 3
+seconds.
 
 A cabin of up to 1,024 passengers, in up to 255 occupied rows, boards a *fleet* of 64 flights at a
 time, one in each lane of a vector (src/hub.stet).
@@ -65,8 +67,8 @@ time, one in each lane of a vector (src/hub.stet).
 | Timing up to 33 rows of 7 | Patience sorting, as a count of the tops in each row | src/fleet_counts.stet |
 | Timing other cabins | Patience sorting, on six piles at a time | src/fleet_piles.stet |
 
-A larger cabin takes the *plain path*, a flight at a time, and a million flights of 1,200 take about
-14 seconds. There patience sorting runs on a bit set for up to 512 passengers (src/seat_sets.stet),
+A larger cabin takes the *plain path*, a flight at a time, and a million flights of 1,200 take 14 to
+20 seconds. There patience sorting runs on a bit set for up to 512 passengers (src/seat_sets.stet),
 and otherwise uses a binary search (src/patience.stet). The plain path also takes over a fleet in
 the very rare case that one of its random numbers has to be drawn again.
 
@@ -89,7 +91,8 @@ tie a contest's results to that.
 - The best, median, "95% within" and worst times are right for those counts.
 
 The compiler also checks that shuffling, scoring and recording a flight allocate no memory, and that
-a contest reads no clock or other outside state.
+a contest reads no clock or other outside state. Memory is allocated for each batch of flights, and
+it's proved that there are at most 64 batches, however many flights you ask for.
 
 A fleet lines up rows and not passengers, so the proof is that each of its flights has the rows, in
 order, of the queue above. A policy that leaves nothing to chance isn't lined up at all, and there
