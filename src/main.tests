@@ -112,6 +112,22 @@ test "only a built-in policy's cabin can be resized" with scenarios {
   })
 }
 
+test "a built-in cabin of over a million passengers is refused" with scenarios {
+  command = each("race outside-in -n 1", "show steffen")
+  shape = each(
+    "--rows 166667",
+    "--seats 58824",
+    "--rows 101 --seats 9901",
+    "--rows 1000000000000",
+    "--rows 4294967296 --seats 4294967296",
+    "--rows 9223372036854775807 --seats 9223372036854775807",
+  )
+  with_tool(() => {
+    expect run_command("{command} {shape}")
+      == refused("a cabin can have at most 1,000,000 passengers")
+  })
+}
+
 test "a file with a built-in policy's title is reached by a path" with scenarios {
   with_tool(() => {
     write_file("steffen", "1 2")

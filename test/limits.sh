@@ -1,0 +1,55 @@
+#!/bin/sh
+# Runs the built program, $PROGRAM, on each side of its limits.
+set -eu
+
+fail() {
+  echo "$1"
+  exit 1
+}
+
+# Takes the message, and then the program's arguments.
+expect_refusal() {
+  message=$1
+  shift
+  code=0
+  "$PROGRAM" "$@" > out 2> err || code=$?
+  [ "$code" = 2 ] && [ ! -s out ] && echo "boarding: $message" | cmp -s - err \
+    || fail "$*: expected '$message', but got exit code $code and '$(head -c 300 err)'"
+}
+
+# Takes the checksum that the report had before there were limits, and then the race's arguments.
+expect_report() {
+  expected=$1
+  shift
+  "$PROGRAM" race "$@" -n 1 --seed 1 > report
+  [ "$(cksum < report | cut -d ' ' -f 1)" = "$expected" ] || fail "race $* gave: $(cat report)"
+}
+
+# Prints a line that many times.
+repeat() { yes "$1" | head -n "$2"; }
+
+too_many='a cabin can have at most 1,000,000 passengers'
+
+expect_report 2782588886 free-for-all --rows 1 --seats 1000000
+expect_report 311210974 outside-in --rows 166666
+
+# Empty seats don't count.
+{ repeat '1 . | . 2' 500000; echo '. .'; } > full.txt
+expect_report 819373996 full.txt
+
+{ cat full.txt; echo 3; } > over.txt
+expect_refusal "over.txt: $too_many" race over.txt -n 1
+repeat '1 ' 1000001 | tr -d '\n' | expect_refusal "standard input: $too_many" race - -n 1
+
+# A bad word is reported first, however far past the last passenger that fits.
+echo '4 x' >> over.txt
+expect_refusal 'over.txt: line 500003: expected a group number such as 3, but found "x"' \
+  race over.txt -n 1
+
+# The longest maps that show prints can be raced. Steffen's method has the widest groups.
+for shape in 1000000x1 1x1000000; do
+  set -- --rows "${shape%x*}" --seats "${shape#*x}"
+  "$PROGRAM" race steffen "$@" -n 1 --seed 1 | tail -n +2 > direct
+  "$PROGRAM" show steffen "$@" | "$PROGRAM" race - -n 1 --seed 1 > piped
+  tail -n +2 piped | cmp - direct
+done
