@@ -1,9 +1,12 @@
 // The policies that come with the program. Each fits a full single-aisle cabin of any shape.
+import ./cabin { max_passengers }
 import ./policy { Group, Policy }
 
 pub type Count = Int where it >= 1, "has to be at least 1"
 
-pub data Shape { rows: Count, seats_per_row: Count }
+pub type Shape { rows: Count, seats_per_row: Count }
+  // A built-in cabin is only built from a Shape, so one that's too large is never started.
+  claim @rows * @seats_per_row <= max_passengers
 
 // The default cabin has 17 rows of 6.
 pub fn Shape.or_default(rows: Count?, seats_per_row: Count?) -> Shape {

@@ -1,5 +1,8 @@
 // Who sits where. Only a passenger's row matters to the aisle, so that's all a cabin records.
 
+// Empty seats don't count toward this.
+pub const max_passengers = 1_000_000
+
 // Passengers are numbered from 0 in seat order, from the front of the cabin to the back.
 pub type Passenger = Size
 

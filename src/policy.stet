@@ -5,13 +5,15 @@
 //     1 1 | 1 1
 //
 // A bar is the aisle and a period is an empty seat. Both are only there for the reader.
-import ./cabin { Cabin }
+import ./cabin { Cabin, max_passengers }
 
 pub type Group = Int where it >= 0
 
 pub type Policy { pub readonly cabin: Cabin = Cabin([]), pub readonly group_of: List<Group> = [] }
   // Every passenger has a group.
   claim @group_of.size == @cabin.row_of.size
+  // No cabin is too large, even while it's being read.
+  claim @group_of.size <= max_passengers
 
 // Makes a policy from each row's groups, front row first.
 pub fn Policy.new(rows: [List<Group>]) -> Policy {
