@@ -1,9 +1,6 @@
 # Notes
 
 ## Open questions
-- The spec gives no upper limit on a cabin or on the number of flights, so there's none. A cabin
-  that doesn't fit in memory ends the program. A million seats need up to 1.4 GB. Should a huge
-  `--rows` or `--seats` be refused, so that a typo can't use up the machine's memory?
 - A seat map has no end mark, so one that's cut short races as a smaller cabin. Only the counts in
   the report's heading show it. Should a map have to state its size?
 - A refusal quotes the bad word whole and as it is. For a binary file that can be megabytes, and a
@@ -17,9 +14,12 @@
 4. A queue's score is the number of turns that it would take if I played it out turn by turn.
 5. Every flight counts once, as a win, a tie or a loss, and the results describe all of them.
 6. The same seed gives me the same contest, whatever processor my machine has, however many cores,
-   and in later versions too.
+   and in later versions too, as long as it's within the limits in README.md.
 7. A flight allocates no memory, and a million flights of about a hundred passengers take seconds
    at most.
+8. Too large a cabin gets a one-line refusal and exit code 2, never a trace, and memory doesn't grow
+   with how far over the limit it is.
+9. Every map that `show` prints can be raced.
 
 ## Other rules
 - A flight is won by the side that takes fewer turns. The contest has a winner only if wins and

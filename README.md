@@ -49,6 +49,11 @@ To start from a built-in policy, save its map, edit it, and race the file (or `-
     tmp/boarding show outside-in > tmp/mine.txt
     tmp/boarding race tmp/mine.txt
 
+## Limits
+
+A cabin holds at most 1,000,000 passengers, and empty seats don't count. A larger one is refused
+with exit code 2. The number of flights has no limit.
+
 ## Speed
 
 On four cores with AVX-512, a million flights of 102 passengers take about 0.03 seconds, and a

@@ -8,9 +8,13 @@ pub type Shape { rows: Count, seats_per_row: Count }
   // A built-in cabin is only built from a Shape, so one that's too large is never started.
   claim @rows * @seats_per_row <= max_passengers
 
-// The default cabin has 17 rows of 6.
-pub fn Shape.or_default(rows: Count?, seats_per_row: Count?) -> Shape {
-  Shape { rows: rows else 17, seats_per_row: seats_per_row else 6 }
+// The default cabin has 17 rows of 6. Returns none if the cabin would be too large.
+pub fn Shape.or_default(rows: Count?, seats_per_row: Count?) -> Shape? {
+  claim (result is none) == ((rows else 17) * (seats_per_row else 6) > 1_000_000)
+
+  (length, width) = (rows else 17, seats_per_row else 6)
+  if i128(length) * width > max_passengers { return none }
+  Shape { rows: length, seats_per_row: width }
 }
 
 // The aisle is in the middle. If a row has an odd number of seats, the extra one is on the right.

@@ -5,6 +5,7 @@ import cli
 import io
 import system
 import ./built_in { Count, Shape }
+import ./cabin { max_passengers }
 import ./contest { FlightCount }
 import ./policy { Policy }
 import ./report
@@ -40,10 +41,16 @@ RaceOptions is cli.Cli {
 // The user asked for something that can't be done.
 type Refusal { message: Text }
 
+const cabin_limit: Text = "a cabin can have at most {max_passengers.with_commas()} passengers"
+
+fn choose_shape(rows: Count?, seats: Count?) -> Shape {
+  Shape.or_default(rows, seats) else fail Refusal { message: cabin_limit }
+}
+
 // A built-in policy's title comes before a file of that name, which ./NAME still reaches.
 fn choose_policy(source: cli.FileOrDash, options: RaceOptions) -> Policy {
   if built_in.find(source.text()) is some(chosen) {
-    return chosen.policy(Shape.or_default(options.rows, options.seats))
+    return chosen.policy(choose_shape(options.rows, options.seats))
   }
 
   from_file = read_policy(source)
@@ -67,6 +74,7 @@ fn read_policy(source: cli.FileOrDash) -> Policy {
       :bad_seat(line, word) =>
         "line {line}: expected a group number such as 3, but found \"{word}\""
       :no_passengers => "the seat map has no passengers"
+      :too_many_passengers => cabin_limit
     }
 
     fail Refusal { message: "{policy_name(source)}: {problem}" }
@@ -87,7 +95,7 @@ fn show(name: Str, options: ShowOptions) -> Text {
   chosen = built_in.find(name)
     else fail Refusal { message: "{name}: no such built-in policy (see `boarding list`)" }
 
-  chosen.seat_map(Shape.or_default(options.rows, options.seats))
+  chosen.seat_map(choose_shape(options.rows, options.seats))
 }
 
 fn run(command: Command) -> Text {

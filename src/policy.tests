@@ -89,6 +89,15 @@ test "however a map is laid out, a mistake is found on its line" (lines: List<Li
     and line_number == lines.size + 1
 }
 
+test "a row fits if there's room for its passengers" (seats: List<Seat>, room: u8) {
+  row = Line { is_indented: false, seats, comment: none }.written()
+  groups = seats.filter_map(seat => seat.group)
+  expect parse_row(row, 1, room) == if groups.size <= room { some(groups) } else { none }
+  expect parse_row(concat([row, "x"]), 1, room) fails :bad_seat(1, _)
+}
+
+test "a map can mix its line endings" { expect parse("1\r\r\n2\n\r3\r\n\nx") fails :bad_seat(7, _) }
+
 test "any bytes are read or refused, without a panic" (bytes: List<u8>) {
   policy = parse(bytes) catch _ { return }
   expect policy.cabin.passenger_count() > 0
