@@ -2,7 +2,7 @@
 import ./cabin { max_passengers }
 import ./policy { Group, Policy }
 
-pub type Count = Int where it >= 1, "has to be at least 1"
+pub type Count = Int where it >= 1
 
 pub type Shape { rows: Count, seats_per_row: Count }
   // A built-in cabin is only built from a Shape, so one that's too large is never started.

@@ -4,11 +4,12 @@
 import cli
 import io
 import system
-import ./built_in { Count, Shape }
+import ./built_in { Shape }
 import ./cabin { max_passengers }
 import ./contest { FlightCount }
 import ./policy { Policy }
 import ./report
+import ./typed_count { TypedCount }
 
 // Races a boarding policy against a completely shuffled queue.
 //
@@ -22,13 +23,13 @@ type Command =
 data RaceOptions {
   flights: FlightCount = 1_000_000,  // how many flights to simulate
   seed: u64?,                        // repeat the contest that printed this seed
-  rows: Count?,                      // rows in a built-in policy's cabin (17 by default)
-  seats: Count?,                     // seats in each of those rows (6 by default)
+  rows: TypedCount?,                 // rows in a built-in policy's cabin (17 by default)
+  seats: TypedCount?,                // seats in each of those rows (6 by default)
 }
 
 data ShowOptions {
-  rows: Count?,   // rows in the cabin (17 by default)
-  seats: Count?,  // seats in each row (6 by default)
+  rows: TypedCount?,   // rows in the cabin (17 by default)
+  seats: TypedCount?,  // seats in each row (6 by default)
 }
 
 Command is cli.Cli
@@ -43,8 +44,8 @@ type Refusal { message: Text }
 
 const cabin_limit: Text = "a cabin can have at most {max_passengers.with_commas()} passengers"
 
-fn choose_shape(rows: Count?, seats: Count?) -> Shape {
-  Shape.or_default(rows, seats) else fail Refusal { message: cabin_limit }
+fn choose_shape(rows: TypedCount?, seats: TypedCount?) -> Shape {
+  Shape.or_default(rows?.value, seats?.value) else fail Refusal { message: cabin_limit }
 }
 
 // A built-in policy's title comes before a file of that name, which ./NAME still reaches.

@@ -121,6 +121,8 @@ test "a built-in cabin of over a million passengers is refused" with scenarios {
     "--rows 1000000000000",
     "--rows 4294967296 --seats 4294967296",
     "--rows 9223372036854775807 --seats 9223372036854775807",
+    "--rows 9223372036854775808",
+    "--rows 1 --seats 1{"0".repeat(100)}",
   )
   with_tool(() => {
     expect run_command("{command} {shape}")
@@ -184,6 +186,16 @@ test "a command line that can't be used" with scenarios {
   with_tool(() => {
     result = run_command(arguments)
     expect (result.exit_code, result.stdout) == (2, "")
+  })
+}
+
+test "a number of rows or seats that can't be used" with scenarios {
+  option = each("--rows", "--seats")
+  with_tool(() => {
+    expect run_command("show steffen {option} 1e3")
+      == refused("{option} has to be an integer (see --help)")
+    expect run_command("show steffen {option} {each("0", "-1", "-99999999999999999999")}")
+      == refused("{option}: has to be at least 1 (see --help)")
   })
 }
 
