@@ -53,3 +53,22 @@ for shape in 1000000x1 1x1000000; do
   "$PROGRAM" show steffen "$@" | "$PROGRAM" race - -n 1 --seed 1 > piped
   tail -n +2 piped | cmp - direct
 done
+
+too_long='a seat map can have at most 32,000,000 bytes'
+
+# Every byte counts: a byte order mark, a comment, both halves of a CR LF, and blank lines.
+{ printf '\357\273\277# two\r\n2\r\n1\r\n'; repeat '' 31999984; } > longest.txt
+expect_report 406191079 longest.txt
+expect_report 1876332556 - < longest.txt
+
+echo >> longest.txt
+expect_refusal "longest.txt: $too_long" race longest.txt -n 1
+expect_refusal "standard input: $too_long" race - -n 1 < longest.txt
+
+# Too many bytes is reported before a bad word or too many passengers.
+cat over.txt longest.txt | expect_refusal "standard input: $too_long" race - -n 1
+
+# The rest of a stream isn't read. This one ends, so that a failure can't take the machine's memory.
+{ head -c 33000000 /dev/zero 2> /dev/null && touch all_read; } \
+  | expect_refusal "standard input: $too_long" race - -n 1
+[ ! -e all_read ] || fail "a stream that's too long was read to its end"
