@@ -39,6 +39,11 @@ RaceOptions is cli.Cli {
   flights as "-n --flights N", seed as "--seed SEED", rows as "--rows N", seats as "--seats N"
 }
 
+// However long a file or a stream is, reading it stops at the limit for a seat map.
+claim before io.Reader.read_all(_, max_bytes) { max_bytes == 32_000_000 }
+claim never uses files except [io.reader_or_stdin, io.Reader.read_all]
+claim never uses Stdin except [io.reader_or_stdin, io.Reader.read_all]
+
 // The user asked for something that can't be done.
 type Refusal { message: Text }
 
