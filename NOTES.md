@@ -17,8 +17,8 @@
    and in later versions too, as long as it's within the limits in README.md.
 7. A flight allocates no memory, and a million flights of about a hundred passengers take seconds
    at most.
-8. Too large a cabin gets a one-line refusal and exit code 2, never a trace, and memory doesn't grow
-   with how far over the limit it is.
+8. Too large a cabin or map gets a one-line refusal and exit code 2, never a trace, and memory
+   doesn't grow with how far over the limits it is.
 9. Every map that `show` prints can be raced.
 
 ## Other rules
@@ -31,6 +31,8 @@
 - A seat map's lines end with LF, CR LF or CR, and with nothing else.
 - In a seat map, `#` starts a comment and blank lines are skipped. A row of empty seats counts as a
   row, and a map with no passengers is refused.
+- A map with several faults is refused for too many bytes first, then for its first bad word, and
+  then for its number of passengers. A map that's too long isn't read to its end.
 - A built-in policy's title comes before a file of the same name, which `./NAME` still reaches.
 - `--rows` and `--seats` are refused with a seat map, since the map is the cabin.
 - A built-in cabin has one aisle, with the extra seat of an odd row on its right.

@@ -51,8 +51,9 @@ To start from a built-in policy, save its map, edit it, and race the file (or `-
 
 ## Limits
 
-A cabin holds at most 1,000,000 passengers, and empty seats don't count. A larger one is refused
-with exit code 2. The number of flights has no limit.
+A cabin holds at most 1,000,000 passengers, and empty seats don't count. A seat map has at most
+32,000,000 bytes, counting everything. Anything larger is refused with exit code 2. The number of
+flights has no limit.
 
 ## Speed
 

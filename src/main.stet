@@ -47,6 +47,8 @@ claim never uses Stdin except [io.reader_or_stdin, io.Reader.read_all]
 // The user asked for something that can't be done.
 type Refusal { message: Text }
 
+const max_map_bytes = 32_000_000
+const map_limit: Text = "a seat map can have at most {max_map_bytes.with_commas()} bytes"
 const cabin_limit: Text = "a cabin can have at most {max_passengers.with_commas()} passengers"
 
 fn choose_shape(rows: TypedCount?, seats: TypedCount?) -> Shape {
@@ -68,11 +70,14 @@ fn choose_policy(source: cli.FileOrDash, options: RaceOptions) -> Policy {
 }
 
 fn read_policy(source: cli.FileOrDash) -> Policy {
-  seat_map = io.reader_or_stdin(source.path()).read_all() catch e {
-    if e.reason is not :missing { fail Refusal { message: e.unquoted() } }
-    fail Refusal {
-      message: "{source.text()}: no such file or built-in policy (see `boarding list`)",
+  seat_map = io.reader_or_stdin(source.path()).read_all(max_map_bytes) catch e {
+    message = match e.reason {
+      :missing => "{source.text()}: no such file or built-in policy (see `boarding list`)"
+      :too_large => "{policy_name(source)}: {map_limit}"
+      else => e.unquoted()
     }
+
+    fail Refusal { message }
   }
 
   policy.parse(seat_map) catch e {
