@@ -174,6 +174,26 @@ test "a seat map that can't be used" with scenarios {
   })
 }
 
+fn bad_word(name: Str, line_number: Int, quote: Str) -> CommandResult {
+  refused("{name}: line {line_number}: expected a group number such as 3, but found {quote}")
+}
+
+test "a no-break space between two seats is spelled out" with scenarios {
+  with_tool(() => {
+    write_file("pasted.txt", "2 2 # café\n1\u{a0}2\n")
+    expect run_command("race pasted.txt") == bad_word("pasted.txt", 2, `"1\xc2\xa02"`)
+  })
+}
+
+test "a bad word is cut after 40 bytes, even inside a character" with scenarios {
+  start = "012345678901234567890123456789abcdefghi"
+  (end, quoted_end) = each(("j", `j"`), ("jk", `j"...`), ("é", `\xc3"...`))
+  with_tool(() => {
+    expect run_command("race -", input: "1 {start}{end}\n")
+      == bad_word("standard input", 1, "\"{start}{quoted_end}")
+  })
+}
+
 test "a command line that can't be used" with scenarios {
   arguments = each(
     "",

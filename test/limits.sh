@@ -3,7 +3,7 @@
 set -eu
 
 fail() {
-  echo "$1"
+  printf '%s\n' "$1"
   exit 1
 }
 
@@ -13,7 +13,7 @@ expect_refusal() {
   shift
   code=0
   "$PROGRAM" "$@" > out 2> err || code=$?
-  [ "$code" = 2 ] && [ ! -s out ] && echo "boarding: $message" | cmp -s - err \
+  [ "$code" = 2 ] && [ ! -s out ] && printf 'boarding: %s\n' "$message" | cmp -s - err \
     || fail "$*: expected '$message', but got exit code $code and '$(head -c 300 err)'"
 }
 
@@ -72,3 +72,8 @@ cat over.txt longest.txt | expect_refusal "standard input: $too_long" race - -n 
 { head -c 33000000 /dev/zero 2> /dev/null && touch all_read; } \
   | expect_refusal "standard input: $too_long" race - -n 1
 [ ! -e all_read ] || fail "a stream that's too long was read to its end"
+
+# A map that's all one bad word still gets a short line.
+zeros=$(repeat '\x00' 40 | tr -d '\n')
+head -c 32000000 /dev/zero > zeros
+expect_refusal "zeros: line 1: expected a group number such as 3, but found \"$zeros\"..." race zeros
