@@ -8,6 +8,7 @@ import ./built_in { Shape }
 import ./cabin { max_passengers }
 import ./contest { FlightCount }
 import ./policy { Policy }
+import ./quote { quoted }
 import ./report
 import ./typed_count { TypedCount }
 
@@ -83,7 +84,7 @@ fn read_policy(source: cli.FileOrDash) -> Policy {
   policy.parse(seat_map) catch e {
     problem = match e {
       :bad_seat(line, word) =>
-        "line {line}: expected a group number such as 3, but found \"{word}\""
+        "line {line}: expected a group number such as 3, but found {quoted(word)}"
       :no_passengers => "the seat map has no passengers"
       :too_many_passengers => cabin_limit
     }

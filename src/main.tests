@@ -194,6 +194,24 @@ test "a bad word is cut after 40 bytes, even inside a character" with scenarios 
   })
 }
 
+type Padding = Int where 1 <= it <= 45
+
+test "any bad word's first bytes can be read from its refusal" (padding: Padding, bytes: List<u8>)
+    with scenarios {
+  word = concat(["x".repeat(padding), bytes.filter(byte => not " \t\r\n\u{c}|#".bytes.has(byte))])
+  digits = "0123456789abcdef"
+  spelled = word.first_items(40).map(byte => match byte {
+    ' '..='~' => "{Char(byte)}"
+    else => "\\x{Char(digits[byte / 16])}{Char(digits[byte % 16])}"
+  })
+
+  more = if word.size > 40 { "..." } else { "" }
+  with_tool(() => {
+    write_file("map", concat(["1 ", word, " 2 y"]))
+    expect run_command("race map") == bad_word("map", 1, "\"{spelled.join("")}\"{more}")
+  })
+}
+
 test "a command line that can't be used" with scenarios {
   arguments = each(
     "",
