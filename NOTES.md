@@ -3,8 +3,6 @@
 ## Open questions
 - A seat map has no end mark, so one that's cut short races as a smaller cabin. Only the counts in
   the report's heading show it. Should a map have to state its size?
-- A refusal quotes the bad word whole and as it is. For a binary file that can be megabytes, and a
-  no-break space looks like a plain one. Should the word be shortened, and such characters named?
 
 ## Rules that must always hold
 1. Every queue holds each passenger exactly once.
@@ -20,6 +18,7 @@
 8. Too large a cabin or map gets a one-line refusal and exit code 2, never a trace, and memory
    doesn't grow with how far over the limits it is.
 9. Every map that `show` prints can be raced.
+10. A quoted word is short, and nothing in it is invisible.
 
 ## Other rules
 - A flight is won by the side that takes fewer turns. The contest has a winner only if wins and
@@ -33,6 +32,9 @@
   row, and a map with no passengers is refused.
 - A map with several faults is refused for too many bytes first, then for its first bad word, and
   then for its number of passengers. A map that's too long isn't read to its end.
+- A refusal quotes a bad word's first 40 bytes, with `...` after the closing quotation mark if there
+  are more. A byte outside printable ASCII is shown as `\x` and two lowercase hex digits, even in
+  valid UTF-8. The others, including `\` and `"`, are shown as they are.
 - A built-in policy's title comes before a file of the same name, which `./NAME` still reaches.
 - `--rows` and `--seats` are refused with a seat map, since the map is the cabin.
 - A built-in cabin has one aisle, with the extra seat of an odd row on its right.

@@ -31,7 +31,7 @@ fn Policy.add_row(edit self, groups: [Group]) {
   @group_of.extend(groups)
 }
 
-pub type MapError = bad_seat(line_number: Int, word: Text) | no_passengers | too_many_passengers
+pub type MapError = bad_seat(line_number: Int, word: List<u8>) | no_passengers | too_many_passengers
 
 const byte_order_mark: [u8] = [0xEF, 0xBB, 0xBF]
 const line_ends = ascii_set("\r\n")
@@ -71,7 +71,7 @@ fn parse_row(seats: [u8], line_number: Int, room: Size) -> List<Group>? {
   for block in seats.split('|') {
     for word in block.words() {
       if word == ".".bytes { continue }
-      group = parse_group(word) else fail MapError.bad_seat(line_number, word.utf8_lossy())
+      group = parse_group(word) else fail MapError.bad_seat(line_number, word)
       if groups.size < room { groups.push(group) } else { fits = false }
     }
   }
