@@ -1,8 +1,7 @@
 # Notes
 
 ## Open questions
-- A seat map has no end mark, so one that's cut short races as a smaller cabin. Only the counts in
-  the report's heading show it. Should a map have to state its size?
+None.
 
 ## Rules that must always hold
 1. Every queue holds each passenger exactly once.
@@ -35,6 +34,8 @@
 - A refusal quotes a bad word's first 40 bytes, with `...` after the closing quotation mark if there
   are more. A byte outside printable ASCII is shown as `\x` and two lowercase hex digits, even in
   valid UTF-8. The others, including `\` and `"`, are shown as they are.
+- A seat map doesn't state its size, since people write maps by hand. One that's cut short races as
+  the smaller cabin, and the report's heading gives the counts.
 - A built-in policy's title comes before a file of the same name, which `./NAME` still reaches.
 - `--rows` and `--seats` are refused with a seat map, since the map is the cabin.
 - A built-in cabin has one aisle, with the extra seat of an odd row on its right.
