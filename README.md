@@ -55,6 +55,9 @@ A cabin holds at most 1,000,000 passengers, and empty seats don't count. A seat 
 32,000,000 bytes, counting everything. Anything larger is refused with exit code 2. The number of
 flights has no limit.
 
+A cabin of a million passengers can take about 1 GB, and four cores board only 20 to 35 of its
+flights a second, so give it a small `--flights`.
+
 ## Speed
 
 On four cores with AVX-512, a million flights of 102 passengers take about 0.03 seconds, and a
@@ -104,9 +107,16 @@ A fleet lines up rows and not passengers, so the proof is that each of its fligh
 order, of the queue above. A policy that leaves nothing to chance isn't lined up at all, and there
 the proof is that any of its queues would take the time that's recorded.
 
-The proofs start at a `Policy`, once it has been read, and stop at the counts and those four times.
-They're about the source code, so they rely on the compiler, on the libraries doing what they say,
-and on parallel work giving a plain loop's result. Outside a contest, indexes and sums that the
+Those proofs start at a `Policy`, once it has been read, and stop at the counts and those four
+times. These are proved about what comes before:
+
+- No policy ever holds more than 1,000,000 passengers, even while its map is being read.
+- A built-in policy's shape is accepted exactly if its rows times its seats are at most that.
+- Every read of a file or standard input has a limit of 32,000,000 bytes.
+- The quotation of a bad word is at most 165 characters, all of them printable ASCII.
+
+The proofs are about the source code, so they rely on the compiler, on the libraries doing what they
+say, and on parallel work giving a plain loop's result. Outside a contest, indexes and sums that the
 compiler can't prove safe are checked at run time.
 
 The longer proofs are in src/proofs/, each named for its module. proofs/found/ is Stet's record of
@@ -114,7 +124,10 @@ its slow searches. Proving everything afresh takes about three minutes.
 
 ## What's only tested
 
-- Reading seat maps, and the built-in policies.
+- Reading the command line and seat maps, and the built-in policies.
+- That a map right at a limit is raced and one just over it is refused, that the longest maps from
+  `show` can be raced, and what each refusal says, including which bytes it quotes. A refusal's
+  memory was only measured by hand, and was under 70 MB.
 - The average, the standard deviation, the perfect policy's time, the verdict, the chart, the report
   and the exit codes.
 - That src/aisle.stet means what the spec does. Each way of timing, and whole contests, are compared
