@@ -18,11 +18,17 @@ None.
    doesn't grow with how far over the limits it is.
 9. Every map that `show` prints can be raced.
 10. A quoted word is short, and nothing in it is invisible.
+11. All of those hold for a league as they do for a race.
+12. On every flight of a league, each entrant takes just the turns that `race` gives it for that cabin
+    and seed, whoever else enters, and in whatever order. For a fitted built-in policy, that means
+    racing its fitted map.
+13. Every pair in a league counts every flight once, as a win, a tie or a loss.
+14. A million flights of all six built-in policies take about as long as their six races together,
+    or less.
 
 ## Other rules
-- A flight is won by the side that takes fewer turns. The contest has a winner only if wins and
-  losses differ by more than three times the square root of their sum, and is otherwise too close to
-  call.
+- A flight is won by the side that takes fewer turns. A race has a winner only if wins and losses
+  differ by more than three times the square root of their sum, and is otherwise too close to call.
 - With one seed, all policies for the same cabin meet the same shuffled queues.
 - A group is a whole number from 0 to 2^63 - 1, and gaps between groups mean nothing. A seed is from
   0 to 2^64 - 1.
@@ -44,3 +50,15 @@ None.
 - A share is only shown as 0.0% or 100.0% if it's exactly that.
 - The histograms share one scale and have at most 30 lines, so a line may cover several turns. A dot
   marks flights that are too few to draw.
+- A league's standings go by exact total turns. Equal totals share a place (1, 1, 3) and keep the
+  order typed, with the shuffled queue last.
+- A league's top entrant is clearly ahead of a rival if the square of the sum of its leads, in turns
+  on each flight, is more than nine times the sum of their squares. It wins if it's clearly ahead of
+  all. Otherwise it's too close to call with the highest rival that it isn't clearly ahead of.
+- A fitted built-in policy gives each seat the group that `show` gives its row and position, in a
+  cabin with the map's number of rows and that row's number of seats. Empty rows and seats count, and
+  bars don't. That holds even where `show` would refuse so large a cabin.
+- A league with several faults is refused for an option that can't be read first, then for its number
+  of policies, the first that's entered twice, the first bad map, `--rows` or `--seats`, and last for
+  the first map whose cabin differs, with the first row that does.
+- A policy is entered twice only if it's typed the same, so `a.txt` can meet `./a.txt`.
