@@ -1,0 +1,84 @@
+// How one entrant did against another, flight by flight. Its lead on a flight is how many fewer
+// turns it took, which may be negative.
+import ./cabin { max_passengers }
+
+// Someone sits down in every turn, so no flight takes more turns than it has passengers.
+pub type TurnCount = Int where 0 <= it <= max_passengers
+
+pub type Duel {
+  pub readonly wins: Int = 0,
+  pub readonly ties: Int = 0,
+  pub readonly losses: Int = 0,
+  pub readonly total_lead: i128 = 0,
+  pub readonly squared_leads: i128 = 0,
+}
+  claim @wins >= 0 and @ties >= 0 and @losses >= 0 and @wins + @ties + @losses <= Int.max_value()
+  // These keep the sums exact for any number of flights.
+  claim -max_passengers * @losses <= @total_lead <= max_passengers * @wins
+  claim 0 <= @squared_leads <= max_passengers * max_passengers * (@wins + @ties + @losses)
+
+pub spec fn Duel.flights(self) -> Int { @wins + @ties + @losses }
+
+// This is the duel of just the flights that had these leads.
+pub spec fn Duel.describes(self, leads: [Int]) -> Bool {
+  @wins == leads.count(lead => lead > 0)
+    and @ties == leads.count(lead => lead == 0)
+    and @losses == leads.count(lead => lead < 0)
+    and @flights() == leads.size
+    and @total_lead == leads.sum()
+    and @squared_leads == leads.sum(lead => lead * lead)
+}
+
+pub spec fn leads_of(ours: [TurnCount], theirs: [TurnCount]) -> [Int] {
+  range_list(0, ours.size).map(flight => (theirs.get(flight) else 0) - (ours.get(flight) else 0))
+}
+
+// The squared leads of this many flights fit in an Int, which is quicker to add to than an i128.
+const max_flights_at_once = 1024
+
+// Makes a duel from each side's turns on the same flights.
+pub fn Duel.new(ours: [TurnCount], theirs: [TurnCount]) -> Duel {
+  require ours.size == theirs.size <= max_flights_at_once
+  claim result.describes(leads_of(ours, theirs))
+
+  var wins = 0, losses = 0, total_lead = 0, squared_leads = 0
+  for flight, turns in ours {
+    lead = theirs[flight] - turns
+    wins += Int(lead > 0)
+    losses += Int(lead < 0)
+    total_lead += lead
+    squared_leads += lead * lead
+  }
+
+  Duel { wins, ties: ours.size - wins - losses, losses, total_lead, squared_leads }
+}
+
+pub fn Duel.plus(self, later: Duel) -> Duel {
+  proved require @flights() + later.flights() <= Int.max_value()
+
+  Duel {
+    wins: @wins + later.wins,
+    ties: @ties + later.ties,
+    losses: @losses + later.losses,
+    total_lead: @total_lead + later.total_lead,
+    squared_leads: @squared_leads + later.squared_leads,
+  }
+}
+
+// Returns the same duel, as the other side sees it.
+pub fn Duel.reversed(self) -> Duel {
+  Duel { ..self, wins: @losses, losses: @wins, total_lead: -@total_lead }
+}
+
+// Between equals, the total lead has a standard deviation of the square root of `squared_leads`,
+// and a clear lead is more than three of those.
+pub fn Duel.is_clearly_ahead(self) -> Bool {
+  claim result == (@total_lead > 0 and @total_lead * @total_lead > 9 * @squared_leads)
+  claim never panics
+
+  if @total_lead <= 0 { return false }
+
+  // A square that's too large for an i128 is more than any number that fits in one.
+  square = @total_lead.checked_mul(@total_lead) else return true
+  square > 9 * @squared_leads
+}
