@@ -19,19 +19,32 @@ pub type Duel {
 
 pub spec fn Duel.flights(self) -> Int { @wins + @ties + @losses }
 
-// This is the duel of just the flights that had these leads.
-pub spec fn Duel.describes(self, leads: [Int]) -> Bool {
-  @wins == leads.count(lead => lead > 0)
-    and @ties == leads.count(lead => lead == 0)
-    and @losses == leads.count(lead => lead < 0)
-    and @flights() == leads.size
-    and @total_lead == leads.sum()
-    and @squared_leads == leads.sum(lead => lead * lead)
+// It has what `before` had, and the flights that had these leads.
+pub spec fn Duel.has_added(self, before: Duel, leads: [Int]) -> Bool {
+  @wins == before.wins + leads.count(lead => lead > 0)
+    and @ties == before.ties + leads.count(lead => lead == 0)
+    and @losses == before.losses + leads.count(lead => lead < 0)
+    and @flights() == before.flights() + leads.size
+    and @total_lead == before.total_lead + leads.sum()
+    and @squared_leads == before.squared_leads + leads.sum(lead => lead * lead)
+}
+
+// It's the duel of just the flights that had these leads.
+pub spec fn Duel.describes(self, leads: [Int]) -> Bool { @has_added(Duel {}, leads) }
+
+pub spec fn Duel.is_sum_of(self, one: Duel, other: Duel) -> Bool {
+  @wins == one.wins + other.wins
+    and @ties == one.ties + other.ties
+    and @losses == one.losses + other.losses
+    and @total_lead == one.total_lead + other.total_lead
+    and @squared_leads == one.squared_leads + other.squared_leads
 }
 
 pub spec fn leads_of(ours: [TurnCount], theirs: [TurnCount]) -> [Int] {
   range_list(0, ours.size).map(flight => (theirs.get(flight) else 0) - (ours.get(flight) else 0))
 }
+
+pub fn Duel.unplayed() -> Duel { Duel {} }
 
 // The squared leads of this many flights fit in an Int, which is quicker to add to than an i128.
 const max_flights_at_once = 1024
@@ -55,6 +68,7 @@ pub fn Duel.new(ours: [TurnCount], theirs: [TurnCount]) -> Duel {
 
 pub fn Duel.plus(self, later: Duel) -> Duel {
   proved require @flights() + later.flights() <= Int.max_value()
+  claim result.is_sum_of(self, later)
 
   Duel {
     wins: @wins + later.wins,

@@ -1,0 +1,67 @@
+// How one entrant has done over many flights. A contest has a list of these, in which each pair's
+// duel is kept by the later of the two.
+import ./duel { Duel, TurnCount, leads_of }
+import ./fleet
+import ./times { Times }
+
+// An entrant's turns on a run of flights, which are recorded together.
+pub type Round = [TurnCount; fleet.size]
+
+pub type Score { pub readonly times: Times, pub readonly duels: List<Duel> }
+  // Each flight has one time, and one outcome against each earlier entrant.
+  claim every duel in @duels { duel.flights() == @times.flights_taking.sum() }
+
+pub spec fn Score.flights(self) -> Int { @times.flights_taking.sum() }
+
+// Entrants are numbered from 0. This is inline for the prover, which otherwise can't assume that
+// the lists fit in memory.
+pub inline fn Score.new(entrant: Size, max_turns: Size) -> Score {
+  Score { times: Times(max_turns), duels: List.filled(entrant, Duel.unplayed()) }
+}
+
+// Records the first `count` flights of its own round, against those of the earlier entrants.
+pub fn Score.record(edit self, own: Round, earlier: [Round], count: Size) {
+  require count <= fleet.size, earlier.size == @duels.size
+  proved require @flights() + count <= Int.max_value()
+  proved require every turns in own[..count] { turns < @times.flights_taking.size }
+  claim @times.flights_taking.size == old @times.flights_taking.size
+  claim @flights() == (old self).flights() + count and @duels.size == earlier.size
+  claim every turns: Int {
+    @times.taking(turns) == (old @times).taking(turns) + own[..count].count(taken => taken == turns)
+  }
+
+  claim every rival, duel in @duels {
+    duel.has_added((old @duels)[rival], leads_of(own[..count], earlier[rival][..count]))
+  }
+
+  for turns in own[..count] { @times.record(turns) }
+  for rival, theirs in earlier {
+    @duels[rival] = @duels[rival].plus(Duel(own[..count], theirs[..count]))
+  }
+}
+
+pub fn Score.trimmed(self) -> Score { Score { times: @times.trimmed(), duels: @duels } }
+
+pub fn Score.add(edit self, other: Score) {
+  require other.duels.size == @duels.size
+  proved require @flights() + other.flights() <= Int.max_value()
+  claim @times.flights_taking.size == old @times.flights_taking.size
+  claim @flights() == (old self).flights() + other.flights() and @duels.size == other.duels.size
+  claim every turns: Int {
+    @times.taking(turns) == (old @times).taking(turns) + other.times.taking(turns)
+  }
+
+  claim every rival, duel in @duels { duel.is_sum_of((old @duels)[rival], other.duels[rival]) }
+
+  @times.add(other.times)
+  for rival, later in other.duels { @duels[rival] = @duels[rival].plus(later) }
+}
+
+// Returns how one entrant did against another.
+pub fn duel_between(scores: [Score], entrant: Size, rival: Size) -> Duel {
+  if rival < entrant {
+    scores[entrant].duels[rival]
+  } else {
+    scores[rival].duels[entrant].reversed()
+  }
+}
