@@ -1,14 +1,18 @@
-// Races a policy against a completely shuffled queue, over many flights and on all cores.
+// Races policies against each other and a completely shuffled queue, over many flights and on all
+// cores. A race is a league of one policy.
 part proofs/contest
 
 import parallel
 import random
 import ./cabin { Passenger }
+import ./duel { TurnCount }
+import ./field { Field }
 import ./fleet
 import ./flights { Flight, Setup }
 import ./gate { Gate, holds_everyone_once, is_in_group_order }
-import ./hub { FleetTimes, Hub }
+import ./hub { Hub }
 import ./policy { Policy }
+import ./score { Round, Score, duel_between }
 import ./scorer { Scorer }
 import ./shuffles { shuffled, stream_for }
 import ./times { Times }
@@ -52,170 +56,109 @@ pub spec fn Results.describes(self, flown: [Flight]) -> Bool {
     }
 }
 
-// Someone sits down in every turn, so no flight takes more turns than it has passengers. This is
-// inline for the prover, which otherwise can't assume that the lists fit in memory.
-inline fn Results.new(passenger_count: Size) -> Results {
-  Results { policy: Times(passenger_count), shuffled: Times(passenger_count) }
-}
-
-fn Results.record(edit self, policy_turns: Size, shuffled_turns: Size) {
-  proved require policy_turns < @policy.flights_taking.size,
-    shuffled_turns < @shuffled.flights_taking.size
-  proved require @outcomes() < Int.max_value()
-  claim @has_one_more(old self, Flight { policy_turns, shuffled_turns })
-
-  @policy.record(policy_turns)
-  @shuffled.record(shuffled_turns)
-  @wins += Int(policy_turns < shuffled_turns)
-  @ties += Int(policy_turns == shuffled_turns)
-  @losses += Int(policy_turns > shuffled_turns)
-}
-
-// Records the first `count` flights of a fleet.
-fn Results.record_fleet(edit self, times: FleetTimes, count: Size) {
-  require count <= fleet.size
-  proved require @outcomes() + count <= Int.max_value()
-  proved require every lane in 0..count {
-    times.policy[lane] < @policy.flights_taking.size
-      and times.shuffled[lane] < @shuffled.flights_taking.size
-  }
-
-  claim @policy.flights_taking.size == old @policy.flights_taking.size
-  claim @shuffled.flights_taking.size == old @shuffled.flights_taking.size
-  claim @outcomes() == (old self).outcomes() + count
-  claim @has_added(old self, times.flights(count))
-
-  for lane in 0..count {
-    // The lanes before this one have been counted.
-    invariant @has_added(old self, times.flights(lane))
-
-    spec before = self
-    @record(times.policy[lane], times.shuffled[lane])
-    proof add_one_more(old self, before, self, times.flights(lane), times.flight(lane))
-    prove times.flights(lane + 1) == times.flights(lane) + [times.flight(lane)]
+fn Results.new(scores: [Score]) -> Results {
+  duel = duel_between(scores, 0, 1)
+  Results {
+    policy: scores[0].times,
+    shuffled: scores[1].times,
+    wins: duel.wins,
+    ties: duel.ties,
+    losses: duel.losses,
   }
 }
 
-fn Results.trimmed(self) -> Results {
-  Results { ..self, policy: @policy.trimmed(), shuffled: @shuffled.trimmed() }
+// This is the entrant's score for just the flights numbered first..end, down to each count.
+pub spec fn is_score(
+  score: Score,
+  field: Field,
+  entrant: Int,
+  seed: u64,
+  first: Int,
+  end: Int,
+) -> Bool {
+  score.flights() == end - first
+    and score.times.describes(field.times(entrant, seed, first, end))
+    and score.duels.size == entrant
+    and every rival, duel in score.duels {
+      duel.describes(field.leads(entrant, rival, seed, first, end))
+    }
 }
 
-fn Results.add(edit self, other: Results) {
-  proved require @outcomes() + other.outcomes() <= Int.max_value()
-  claim @is_sum_of(old self, other)
+// Every entrant has its score, with a count for each time up to the number of passengers.
+pub spec fn are_scores(scores: [Score], field: Field, seed: u64, first: Int, end: Int) -> Bool {
+  scores.size == field.policy_gates.size + 1 and every entrant, score in scores {
+    is_score(score, field, entrant, seed, first, end)
+      and score.times.flights_taking.size == field.cabin.row_of.size + 1
+  }
+}
 
-  @policy.add(other.policy)
-  @shuffled.add(other.shuffled)
-  @wins += other.wins
-  @ties += other.ties
-  @losses += other.losses
+// This is inline for the prover, which otherwise can't assume that the lists fit in memory.
+inline fn blank_scores(field: Field) -> List<Score> {
+  List.filled_by(field.entrant_count(), entrant => Score(entrant, field.cabin.passenger_count()))
 }
 
 // All that a flight needs. Each batch has its own, and uses it for flight after flight.
-type Airport { policy_gate: Gate, open_gate: Gate, scorer: Scorer, queue: List<Passenger> }
-  claim @policy_gate.group_of.size == @scorer.cabin.row_of.size
-  claim @open_gate.group_of.size == @scorer.cabin.row_of.size
-  claim @queue.size == @scorer.cabin.row_of.size
-
-spec fn Airport.setup(self) -> Setup {
-  Setup { row_of: @scorer.cabin.row_of, policy_gate: @policy_gate, open_gate: @open_gate }
+type Airport {
+  field: read Field,
+  hub: Hub?,
+  scorer: Scorer,
+  queue: List<Passenger>,
+  rounds: List<Round>,
 }
+  claim if @hub is some(fleet_hub) { fleet_hub.field == @field }
+  claim @scorer.cabin == @field.cabin and @queue.size == @field.cabin.row_of.size
+  claim @rounds.size == @field.policy_gates.size + 1
 
-fn Airport.new(policy: Policy) -> Airport {
-  claim result.setup() == setup_for(policy)
+fn Airport.new(field: Field, take fleet_hub: Hub?) -> Airport {
+  proved require if fleet_hub is some(given) { given.field == field }
+  claim result.field == field
 
-  passenger_count = policy.cabin.passenger_count()
   Airport {
-    policy_gate: Gate(policy.group_of),
-    open_gate: Gate.without_groups(passenger_count),
-    scorer: Scorer(policy.cabin),
-    queue: List.filled(passenger_count, Passenger(0)),
+    field,
+    hub: fleet_hub,
+    scorer: Scorer(field.cabin),
+    queue: List.filled(field.cabin.passenger_count(), Passenger(0)),
+    rounds: List.filled(field.entrant_count(), [TurnCount(0); fleet.size]),
   }
 }
 
 // Boards the flights numbered first..end. Each has its own stream of random numbers, so its result
 // doesn't depend on which batch it's in.
-fn Airport.fly(edit self, seed: u64, first: Int, end: Int, edit results: Results) {
+fn Airport.fly(edit self, seed: u64, first: Int, end: Int, edit scores: [Score]) {
   require 0 <= first <= end
-  proved require results.outcomes() <= first, results.goes_up_to(@queue.size)
-  claim results.goes_up_to(@queue.size)
-  claim results.outcomes() == (old results).outcomes() + end - first
-  claim results.has_added(old results, @setup().flights(seed, first, end))
-  claim @setup() == (old self).setup()
-  claim never allocates
-
-  for flight in first..end {
-    invariant results.has_added(old results, @setup().flights(seed, first, flight))
-
-    spec before = results
-    var rng = random.stream(seed, flight)
-
-    // The opponent draws first, so that all policies for one cabin meet the same queues.
-    @open_gate.line_up(edit rng, edit @queue)
-    shuffled_turns = @scorer.turns(@queue)
-    @policy_gate.line_up(edit rng, edit @queue)
-    results.record(@scorer.turns(@queue), shuffled_turns)
-    proof add_one_more(
-      old results,
-      before,
-      results,
-      @setup().flights(seed, first, flight),
-      @setup().flight(seed, flight),
-    )
-    proof flights_join(@setup(), seed, first, flight, flight + 1)
-  }
-}
-
-// Gives the same results as `fly`, but boards a fleet at a time.
-fn Airport.fly_fleets(
-  edit self,
-  edit fleet_hub: Hub,
-  seed: u64,
-  first: Int,
-  end: Int,
-  edit results: Results,
-) {
-  require 0 <= first <= end
-  proved require results.outcomes() <= first, results.goes_up_to(@queue.size)
-  proved require fleet_hub.setup == @setup()
-  claim results.goes_up_to(@queue.size)
-  claim results.outcomes() == (old results).outcomes() + end - first
-  claim results.has_added(old results, @setup().flights(seed, first, end))
-  claim @setup() == (old self).setup()
+  proved require are_scores(scores, @field, seed, first, first)
+  claim are_scores(scores, old @field, seed, first, end)
   claim never allocates
 
   var next = first
   while next < end {
-    invariant first <= next <= end
-      and @setup() == (old self).setup()
-      and fleet_hub.setup == @setup()
-    invariant results.has_added(old results, @setup().flights(seed, first, next))
-
-    spec before = results
     count = min(end - next, fleet.size)
-    match fleet_hub.fly(seed, next) {
-      some(times) => {
-        prove times.flights(count) == @setup().flights(seed, next, next + count)
-        prove every lane in 0..count {
-          times.policy[lane] <= @queue.size and times.shuffled[lane] <= @queue.size
-        } by {
-          someone_sits_down_every_turn(@setup(), seed, next + lane)
-        }
-
-        results.record_fleet(times, count)
-      }
-      none => @fly(seed, next, next + count, edit results)
-    }
-
-    proof add_more(
-      old results,
-      before,
-      results,
-      @setup().flights(seed, first, next),
-      @setup().flights(seed, next, next + count),
-    )
-    proof flights_join(@setup(), seed, first, next, next + count)
+    @board_round(seed, next, count)
+    for entrant, own in @rounds { scores[entrant].record(own, @rounds[..entrant], count) }
     next += count
+  }
+}
+
+// Fills the rounds with `count` flights, which board as a fleet if they can.
+fn Airport.board_round(edit self, seed: u64, first: Int, count: Size) {
+  proved require 0 <= first, first + count <= Int.max_value(), count <= fleet.size
+  claim every entrant, round in @rounds { @field.is_round(round, entrant, seed, first, count) }
+  claim @field == old @field
+
+  if edit @hub is some(fleet_hub) and fleet_hub.fly(seed, first, edit @rounds) { return }
+
+  for at in 0..count {
+    var rng = random.stream(seed, first + at)
+
+    // The shuffled queue draws first, and each policy goes on from there with a copy. So all
+    // policies for one cabin meet the same queues, and none of them affects another.
+    @field.open_gate.line_up(edit rng, edit @queue)
+    @rounds[@field.policy_gates.size][at] = @scorer.turns(@queue)
+    for entrant, policy_gate in @field.policy_gates {
+      var own_rng = copy rng
+      policy_gate.line_up(edit own_rng, edit @queue)
+      @rounds[entrant][at] = @scorer.turns(@queue)
+    }
   }
 }
 
@@ -266,51 +209,7 @@ pub fn race(policy: Policy, flights: FlightCount, seed: u64) -> Results uses not
   claim terminates
   claim same as plain_race
 
-  airport = Airport(policy)
-  flights_at_once = if fleet.rank_passengers(policy.cabin) is none { 1 } else { fleet.size }
-  batch_count: BatchCount = min(flights.ceil_div(flights_at_once), max_batches)
-  batches = parallel.filled_by(batch_count, batch => {
-    first = batch_start(flights, batch_count, batch)
-    fly_batch(airport, seed, first, batch_start(flights, batch_count, batch + 1))
-  })
-
-  prove every batch, results in batches {
-    results.is_batch(
-      airport,
-      seed,
-      batch_start(flights, batch_count, batch),
-      batch_start(flights, batch_count, batch + 1),
-    )
-  }
-
-  var total = Results(policy.cabin.passenger_count())
-  for batch, results in batches {
-    spec first = batch_start(flights, batch_count, batch)
-
-    invariant total.outcomes() == first and total.goes_up_to(airport.queue.size)
-    invariant total.describes(airport.setup().flights(seed, 0, first))
-
-    spec (before, end) = (total, batch_start(flights, batch_count, batch + 1))
-    prove results.is_batch(airport, seed, first, end)
-    proof unfold results.is_batch(airport, seed, first, end)
-    total.add(results)
-    proof add_batch(
-      before,
-      results,
-      total,
-      airport.setup().flights(seed, 0, first),
-      airport.setup().flights(seed, first, end),
-    )
-    proof flights_join(airport.setup(), seed, 0, first, end)
-  }
-
-  proof flights_decide_results(
-    total,
-    plain_race(policy, flights, seed),
-    airport.setup().flights(seed, 0, flights),
-    airport.queue.size,
-  )
-  total
+  Results(league([policy], flights, seed))
 }
 
 // The same contest, a flight at a time and on one core.
@@ -318,27 +217,43 @@ fn plain_race(policy: Policy, flights: FlightCount, seed: u64) -> Results {
   claim result.describes(setup_for(policy).flights(seed, 0, flights))
   claim result.goes_up_to(policy.cabin.row_of.size)
 
-  var airport = Airport(policy), results = Results(policy.cabin.passenger_count())
-  airport.fly(seed, 0, flights, edit results)
-  results
+  field = Field([policy])
+  var airport = Airport(field, none), scores = blank_scores(field)
+  airport.fly(seed, 0, flights, edit scores)
+  Results(scores)
 }
 
-fn fly_batch(take airport: Airport, seed: u64, first: Int, end: Int) -> Results {
-  proved require 0 <= first <= end
-  claim result.is_batch(airport, seed, first, end)
+// Returns a score for each policy, and then the shuffled queue's.
+pub fn league(policies: [Policy], flights: FlightCount, seed: u64) -> List<Score> uses nothing {
+  require policies.size > 0, every policy in policies { policy.cabin == policies[0].cabin }
+  claim are_scores(result, Field(policies), seed, 0, flights)
+  claim never panics
+  claim terminates
 
-  var results = Results(airport.queue.size)
-  var fleet_hub = hub.for_cabin(airport.scorer.cabin, airport.policy_gate, airport.open_gate)
-  edit own_hub = fleet_hub else {
-    airport.fly(seed, first, end, edit results)
-    return results
+  field = Field(policies)
+  flights_at_once = if fleet.rank_passengers(field.cabin) is none { 1 } else { fleet.size }
+  batch_count: BatchCount = min(flights.ceil_div(flights_at_once), max_batches)
+  batches = parallel.filled_by(batch_count, batch => {
+    first = batch_start(flights, batch_count, batch)
+    fly_batch(field, seed, first, batch_start(flights, batch_count, batch + 1))
+  })
+
+  var totals = blank_scores(field)
+  for scores in batches {
+    for entrant, score in scores { totals[entrant].add(score) }
   }
 
-  airport.fly_fleets(edit own_hub, seed, first, end, edit results)
+  totals
+}
 
-  // Every batch's results are kept until the last batch is done. A huge cabin's aren't trimmed,
-  // since their zeros take no memory until they're copied.
-  results.trimmed()
+fn fly_batch(field: Field, seed: u64, first: Int, end: Int) -> List<Score> {
+  proved require 0 <= first <= end
+
+  var airport = Airport(field, hub.for_field(field)), scores = blank_scores(field)
+  airport.fly(seed, first, end, edit scores)
+
+  // Every batch's scores are kept until the last batch is done.
+  scores.map(score => score.trimmed())
 }
 
 // Returns the number of a batch's first flight. Where the flights don't divide evenly, the first

@@ -68,25 +68,99 @@ test "so does one whose policy leaves nothing to chance, or only one thing" {
   expect_same_as_slow_contest([[5, 5, 1], [2, 4], [3, each(Group(3), 4)]], 70, 1)
 }
 
+fn boards_as_fleet(policies: [Policy], seed: u64) -> Bool {
+  var fleet_hub = hub.for_field(Field(policies)) else panic("the cabin suits a fleet")
+  var rounds = List.filled(policies.size + 1, [TurnCount(0); fleet.size])
+  fleet_hub.fly(seed, 0, edit rounds)
+}
+
 // With this seed, flight 5's first draw is 0, which a fair pick among six has to throw away. The
 // same draw is flight 40's with the second seed, and so in the other half of the fleet.
 test "so does one in which a flight's dice fall out of step" {
   seed = u64(0x673b_8a0f_0f99_5632) -% each(u64(0), 35) *% 4 *% 0x9e37_79b9_7f4a_7c15
-  policy = Policy([[1, 2], [2, 1], [1, 1]])
-  airport = Airport(policy)
-  var fleet_hub = hub.for_cabin(policy.cabin, airport.policy_gate, airport.open_gate)
-    else panic("the cabin is small")
-  expect fleet_hub.fly(seed, 0) is none
+  expect not boards_as_fleet([Policy([[1, 2], [2, 1], [1, 1]])], seed)
   expect_same_as_slow_contest([[1, 2], [2, 1], [1, 1]], 100, seed)
 }
 
 // A hub that always left its flights to the plain path would meet every claim, and only be slow.
 test "a fleet boards ordinary flights itself" {
   policy = Policy(List.filled_by(each(17, 55, 170), row => List.filled(6, Group(row / 5))))
-  airport = Airport(policy)
-  var fleet_hub = hub.for_cabin(policy.cabin, airport.policy_gate, airport.open_gate)
-    else panic("the cabin suits a fleet")
-  expect fleet_hub.fly(1, 0) is not none
+  expect boards_as_fleet(List.filled(each(1, 3), policy), 1)
+}
+
+fn seats_of(policy: Policy) -> List<Seat> {
+  List.filled_by(policy.group_of.size, passenger => {
+    Seat { row: policy.cabin.row_of[passenger], group: policy.group_of[passenger] }
+  })
+}
+
+// Each entrant's turns come from a slow race that the others have no part in.
+fn expect_same_as_slow_races(policies: [Policy], flights: FlightCount, seed: u64) {
+  everyone = seats_of(policies[0]).map(seat => Seat { ..seat, group: 0 })
+  turns_of = List.filled_by(policies.size + 1, entrant => List.filled_by(flights, flight => {
+    var rng = random.stream(seed, flight)
+    shuffled_turns = slow_flight(everyone, edit rng)
+    policy = policies.get(entrant) else return shuffled_turns
+    slow_flight(seats_of(policy), edit rng)
+  }))
+
+  scores = league(policies, flights, seed)
+  expect scores.size == turns_of.size
+  for entrant, own in turns_of {
+    expect scores[entrant].times.flights_taking
+      == List.filled_by(everyone.size + 1, turns => Int(own.count(taken => taken == turns)))
+
+    for rival in 0..entrant {
+      duel = duel_between(scores, entrant, rival)
+      leads = List.filled_by(flights, flight => turns_of[rival][flight] - own[flight])
+      expect duel.wins == leads.count(lead => lead > 0)
+      expect duel.ties == leads.count(lead => lead == 0)
+      expect duel.losses == leads.count(lead => lead < 0)
+      expect duel.total_lead == leads.sum()
+      expect duel.squared_leads == leads.sum(lead => lead * lead)
+    }
+  }
+}
+
+// The second policy leaves nothing to chance.
+fn varied_policies(row_sizes: [Int], count: Int, seed: u64) -> List<Policy> {
+  require count <= 16, every size in row_sizes { 0 <= size <= 6 }, row_sizes.size <= 256
+
+  var rng = random.new(seed)
+  List.filled_by(count, entrant => Policy(List.filled_by(row_sizes.size, row => {
+    List.filled_by(row_sizes[row], _ => Group(if entrant == 1 { row } else { rng.below(3) }))
+  })))
+}
+
+type FewPolicies = Int where 1 <= it <= 4
+
+test "a league equals its entrants' slow races" (
+  map: SmallMap,
+  count: FewPolicies,
+  flights: FewFlights,
+  seed: u64,
+) {
+  expect_same_as_slow_races(
+    varied_policies(map.map(row => Int(row.size)), count, seed),
+    flights,
+    seed,
+  )
+}
+
+test "so does a league of sixteen, in a fleet or on the plain path" {
+  (rows, seats) = each((17, 6), (40, 6), (256, 1), (171, 6))
+  expect_same_as_slow_races(varied_policies(List.filled(rows, seats), 16, 1), 3, u64.max_value())
+}
+
+test "so does a league whose batches have several flights on the plain path, or several fleets" {
+  (rows, flights) = each((256, max_batches + 9), (4, max_batches * fleet.size + 10))
+  expect_same_as_slow_races(varied_policies(List.filled(rows, 1), 3, 1), flights, 1)
+}
+
+test "so does a league in which a flight's dice fall out of step" {
+  (policies, seed) = (varied_policies([2, 2, 2], 3, 1), u64(0x673b_8a0f_0f99_5632))
+  expect not boards_as_fleet(policies, seed)
+  expect_same_as_slow_races(policies, 100, seed)
 }
 
 test "another seed gives another contest" {

@@ -7,6 +7,11 @@ pub type Times { pub readonly flights_taking: List<Int> }
 
 pub spec fn Times.taking(self, turns: Int) -> Int { @flights_taking.get(turns) else 0 }
 
+// These are the counts of just those flights' turns.
+pub spec fn Times.describes(self, flown: [Int]) -> Bool {
+  every turns: Int { @taking(turns) == flown.count(taken => taken == turns) }
+}
+
 pub fn Times.new(max_turns: Size) -> Times {
   claim result.flights_taking.size == max_turns + 1 and result.flights_taking.sum() == 0
   claim every turns: Int { result.taking(turns) == 0 }

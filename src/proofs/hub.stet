@@ -11,6 +11,13 @@ spec fn always_takes(gate: Gate, row_of: [Row], turns: Int) -> Bool {
   every rng: Rng { turns_to_board(rows_of(gate.queue(rng), row_of)) == turns }
 }
 
+spec fn PolicySide.is_for(self, gate: Gate, row_of: [Row], rank_of: [Rank]) -> Bool {
+  match self {
+    :fixed(turns) => every each in turns { always_takes(gate, row_of, each) }
+    :drawn(fast) => stands_for(fast, gate, rank_of)
+  }
+}
+
 spec fn is_one_row(rows: [Int], span: Span) -> Bool {
   span.end <= rows.size and every at in span.start..span.end { rows[at] == rows[span.start] }
 }
