@@ -12,7 +12,7 @@ import ./flights { Flight, Setup }
 import ./gate { Gate, holds_everyone_once, is_in_group_order }
 import ./hub { Hub }
 import ./policy { Policy }
-import ./score { Round, Score, duel_between }
+import ./score { Round, Score, TrimmedScore, duel_between }
 import ./scorer { Scorer }
 import ./shuffles { shuffled, stream_for }
 import ./times { Times }
@@ -246,7 +246,7 @@ pub fn league(policies: [Policy], flights: FlightCount, seed: u64) -> List<Score
   totals
 }
 
-fn fly_batch(field: Field, seed: u64, first: Int, end: Int) -> List<Score> {
+fn fly_batch(field: Field, seed: u64, first: Int, end: Int) -> List<TrimmedScore> {
   proved require 0 <= first <= end
 
   var airport = Airport(field, hub.for_field(field)), scores = blank_scores(field)

@@ -2,7 +2,7 @@
 // duel is kept by the later of the two.
 import ./duel { Duel, TurnCount, leads_of }
 import ./fleet
-import ./times { Times }
+import ./times { Times, TrimmedTimes }
 
 // An entrant's turns on a run of flights, which are recorded together.
 pub type Round = [TurnCount; fleet.size]
@@ -40,9 +40,17 @@ pub fn Score.record(edit self, own: Round, earlier: [Round], count: Size) {
   }
 }
 
-pub fn Score.trimmed(self) -> Score { Score { times: @times.trimmed(), duels: @duels } }
+// A score for some of the flights, which is waiting to be added to the rest.
+pub type TrimmedScore { pub readonly times: TrimmedTimes, pub readonly duels: List<Duel> }
+  claim every duel in @duels { duel.flights() == @times.counts.sum() }
 
-pub fn Score.add(edit self, other: Score) {
+pub spec fn TrimmedScore.flights(self) -> Int { @times.counts.sum() }
+
+pub fn Score.trimmed(self) -> TrimmedScore {
+  TrimmedScore { times: @times.trimmed(), duels: @duels }
+}
+
+pub fn Score.add(edit self, other: TrimmedScore) {
   require other.duels.size == @duels.size
   proved require @flights() + other.flights() <= Int.max_value()
   claim @times.flights_taking.size == old @times.flights_taking.size

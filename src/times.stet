@@ -30,28 +30,35 @@ pub fn Times.record(edit self, turns: Size) {
   @flights_taking[turns] += 1
 }
 
-// Returns the same times in less memory, with no room for a flight that's slower than all of them.
-pub fn Times.trimmed(self) -> Times {
-  claim result.flights_taking.size <= @flights_taking.size
-  claim result.flights_taking.sum() == @flights_taking.sum()
+// The same counts in less memory, from the fastest flight's time to the slowest's. In a huge cabin,
+// those are a tiny part of all the times that a flight could take.
+pub type TrimmedTimes { pub readonly fastest: Size, pub readonly counts: List<Int> }
+  claim every flights in @counts { flights >= 0 }
+
+pub spec fn TrimmedTimes.taking(self, turns: Int) -> Int { @counts.get(turns - @fastest) else 0 }
+
+pub fn Times.trimmed(self) -> TrimmedTimes {
+  claim result.fastest + result.counts.size <= @flights_taking.size
+  claim result.counts.sum() == @flights_taking.sum()
   claim every turns: Int { result.taking(turns) == @taking(turns) }
 
-  var end = @flights_taking.size
+  var fastest = 0, end = @flights_taking.size
   while end > 0 and @flights_taking[end - 1] == 0 { end -= 1 }
+  while fastest < end and @flights_taking[fastest] == 0 { fastest += 1 }
 
-  Times { flights_taking: copy @flights_taking[..end] }
+  TrimmedTimes { fastest, counts: copy @flights_taking[fastest..end] }
 }
 
-pub fn Times.add(edit self, other: Times) {
-  require other.flights_taking.size <= @flights_taking.size
-  proved require @flights_taking.sum() + other.flights_taking.sum() <= Int.max_value()
+pub fn Times.add(edit self, other: TrimmedTimes) {
+  require other.fastest + other.counts.size <= @flights_taking.size
+  proved require @flights_taking.sum() + other.counts.sum() <= Int.max_value()
   claim @flights_taking.size == old @flights_taking.size
-  claim @flights_taking.sum() == (old @flights_taking).sum() + other.flights_taking.sum()
+  claim @flights_taking.sum() == (old @flights_taking).sum() + other.counts.sum()
   claim every turns: Int {
     @taking(turns) == (old self).taking(turns) + other.taking(turns)
   }
 
-  for turns, flights in other.flights_taking { @flights_taking[turns] += flights }
+  for at, flights in other.counts { @flights_taking[other.fastest + at] += flights }
 }
 
 pub fn Times.flights(self) -> Int { @flights_taking.sum() }

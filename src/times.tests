@@ -38,13 +38,13 @@ test "a summary agrees with a sorted list of the flights" (flights: List<Turns>)
 
 test "adding two parts is the same as recording both" (first: List<Turns>, second: List<Turns>) {
   var times = times_of(first)
-  times.add(times_of(second))
+  times.add(TrimmedTimes { fastest: 0, counts: times_of(second).flights_taking })
   expect times == times_of(first + second)
 }
 
 test "trimming a part loses nothing" (first: List<Turns>, second: List<Turns>) {
   trimmed = times_of(second).trimmed()
-  expect trimmed.flights_taking.last() != 0
+  expect trimmed.counts.first() != 0 and trimmed.counts.last() != 0
 
   var times = times_of(first)
   times.add(trimmed)
