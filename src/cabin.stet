@@ -30,11 +30,36 @@ pub fn Cabin.add_row(edit self, passengers: Size) {
 
 pub fn Cabin.passenger_count(self) -> Size { @row_of.size }
 
-// People in one row block each other, so no queue boards in fewer turns than this.
-pub fn Cabin.fullest_row_size(self) -> Size {
+// The number of passengers in a row, or none if the cabin has no such row.
+pub spec fn Cabin.row_size(self, row: Int) -> Int? {
+  if 0 <= row < @row_count { @row_of.count(other => other == row) } else { none }
+}
+
+fn Cabin.row_sizes(self) -> List<Size> {
   var sizes = List.filled(@row_count, Size(0))
   for row in @row_of { sizes[row] += 1 }
-  sizes.max() else 0
+  sizes
+}
+
+// People in one row block each other, so no queue boards in fewer turns than this.
+pub fn Cabin.fullest_row_size(self) -> Size { @row_sizes().max() else 0 }
+
+// Returns the first row that has a different number of passengers, or that only one cabin has.
+pub fn Cabin.first_different_row(self, other: Cabin) -> Row? {
+  claim if result is some(row) { @row_size(row) != other.row_size(row) }
+  claim every row in 0..(result else max(@row_count, other.row_count)) {
+    @row_size(row) == other.row_size(row)
+  }
+
+  // No map is refused for a cabin that's the same, and none is let in with another.
+  claim (result is none) == (self == other)
+
+  (ours, theirs) = (@row_sizes(), other.row_sizes())
+  for row in 0..max(ours.size, theirs.size) {
+    if ours.get(row) != theirs.get(row) { return row }
+  }
+
+  none
 }
 
 test "passengers are numbered from the front, and an empty row still counts" {
@@ -42,4 +67,15 @@ test "passengers are numbered from the front, and an empty row still counts" {
   expect cabin.row_of == [0, 0, 2, 2, 2]
   expect cabin.row_count == 3
   expect cabin.fullest_row_size() == 3
+}
+
+test "the first row in which two cabins differ" {
+  (one, other, row) = each(
+    (Cabin([2, 2, 3]), Cabin([1, 3, 3]), 0),
+    (Cabin([2, 0, 3]), Cabin([2, 3]), 1),
+    (Cabin([2, 2]), Cabin([2, 2, 1]), 2),
+    (Cabin([2, 2]), Cabin([2, 2, 0, 1]), 2),
+  )
+  expect one.first_different_row(other) == row and other.first_different_row(one) == row
+  expect other.first_different_row(other) is none
 }
