@@ -1,6 +1,7 @@
-// The policies that come with the program. Each fits a full single-aisle cabin of any shape.
+// The policies that come with the program. Each fits a full single-aisle cabin of any shape, or
+// the cabin of a seat map.
 import ./cabin { max_passengers }
-import ./policy { Group, Policy }
+import ./policy { Group, Policy, Position }
 
 pub type Count = Int where it >= 1
 
@@ -18,7 +19,7 @@ pub fn Shape.or_default(rows: Count?, seats_per_row: Count?) -> Shape? {
 }
 
 // The aisle is in the middle. If a row has an odd number of seats, the extra one is on the right.
-fn Shape.seats_on_left(self) -> Int { @seats_per_row / 2 }
+fn seats_on_left(seats_in_row: Int) -> Int { seats_in_row / 2 }
 
 const zones = 4
 
@@ -33,23 +34,24 @@ pub table BuiltIn | title: Str        | description: Str {
 
 pub fn find(title: Str) -> BuiltIn? { BuiltIn.all.first_where(each => each.title == title) }
 
-// Rows count from 0 at the door, seats from 0 at the left window, and groups from 1.
-fn BuiltIn.group(self, shape: Shape, row: Int, seat: Int) -> Group {
-  from_back = shape.rows - 1 - row
-  zone_from_back = from_back * zones / shape.rows
-  is_on_left = seat < shape.seats_on_left()
-  from_window = if is_on_left { seat } else { shape.seats_per_row - 1 - seat }
+// Rows count from 0 at the door, seats from 0 at the left window, and groups from 1. It takes no
+// Shape, since a map's rows times one row's seats can be far more than a cabin holds.
+fn BuiltIn.group(self, rows: Int, seats_in_row: Int, row: Int, seat: Int) -> Group {
+  from_back = rows - 1 - row
+  zone_from_back = from_back * zones / rows
+  is_on_left = seat < seats_on_left(seats_in_row)
+  from_window = if is_on_left { seat } else { seats_in_row - 1 - seat }
   1 + match self {
     :free_for_all => 0
     :back_to_front => zone_from_back
-    :front_to_back => row * zones / shape.rows
+    :front_to_back => row * zones / rows
     :outside_in => from_window
     :reverse_pyramid => from_window + zone_from_back
     :steffen => {
       // A wave takes one seat from every other row. Four waves fill both sides' seats at one
       // distance from the window.
       wave = 4 * from_window + 2 * (from_back % 2) + Int(is_on_left)
-      wave * shape.rows.ceil_div(2) + from_back / 2
+      wave * rows.ceil_div(2) + from_back / 2
     }
   }
 }
@@ -57,11 +59,26 @@ fn BuiltIn.group(self, shape: Shape, row: Int, seat: Int) -> Group {
 fn BuiltIn.groups_by_row(self, shape: Shape) -> List<List<Group>> {
   List.filled_by(
     shape.rows,
-    row => List.filled_by(shape.seats_per_row, seat => @group(shape, row, seat)),
+    row => List.filled_by(
+      shape.seats_per_row,
+      seat => @group(shape.rows, shape.seats_per_row, row, seat),
+    ),
   )
 }
 
 pub fn BuiltIn.policy(self, shape: Shape) -> Policy { Policy(@groups_by_row(shape)) }
+
+// Gives each of a map's passengers the group that their seat would have in a full cabin, with as
+// many rows as the map, and each as wide as their own.
+pub fn BuiltIn.fitted_to(self, map: Policy, position_of: [Position]) -> Policy {
+  require position_of.size == map.group_of.size
+  claim result.cabin == map.cabin
+
+  map.with_groups(List.filled_by(position_of.size, passenger => {
+    Position { seat, seats_in_row } = position_of[passenger]
+    @group(map.cabin.row_count, seats_in_row, map.cabin.row_of[passenger], seat)
+  }))
+}
 
 // Writes the policy as a file would have it, for the user to read or edit.
 pub fn BuiltIn.seat_map(self, shape: Shape) -> Text {
@@ -71,7 +88,7 @@ pub fn BuiltIn.seat_map(self, shape: Shape) -> Text {
     "# {@title}: {@description}\n# The front row is first. The lowest group boards first.\n"
   for groups in rows {
     var cells = groups.map(group => "{group}".pad_start(width))
-    cells.insert(shape.seats_on_left(), "|")
+    cells.insert(seats_on_left(shape.seats_per_row), "|")
     text.add("{cells.join(" ")}\n")
   }
 

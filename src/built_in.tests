@@ -1,5 +1,5 @@
 import ./contest
-import ./policy { parse }
+import ./policy { parse, positions }
 
 const four_rows = Shape { rows: 4, seats_per_row: 4 }
 
@@ -41,4 +41,40 @@ test "each policy is found by its title" (built_in: BuiltIn) {
 test "a seat map reads back as the same policy" (built_in: BuiltIn, rows: Few, seats_per_row: Few) {
   shape = Shape { rows, seats_per_row }
   expect parse(built_in.seat_map(shape)) == built_in.policy(shape)
+}
+
+fn fit(built_in: BuiltIn, seat_map: Str) -> Policy {
+  built_in.fitted_to(parse(seat_map), positions(seat_map))
+}
+
+test "empty rows and seats count in fitting a policy to a map, and bars don't" {
+  expect fit(:outside_in, "7 | . 7 7 7 7\n. 7 7 |\n") == Policy([[1, 3, 3, 2, 1], [2, 1]])
+  expect fit(:back_to_front, "7\n. .\n\n7 7\n|\n") == Policy([[4], [], [2, 2], []])
+}
+
+type TakenSeats = List<Bool> where 1 <= it.size <= 9
+type TakenRows = List<TakenSeats> where it.size <= 9
+
+test "a fitted seat has the group that's shown for it" (built_in: BuiltIn, rows: TakenRows) {
+  if not rows.any(seats => seats.has(true)) { return }
+
+  var seat_map = "", fitted_map = ""
+  for row, seats in rows {
+    shown = built_in.seat_map(Shape { rows: rows.size, seats_per_row: seats.size })
+    groups = shown.lines()[row + 2].words().filter(word => word != "|")
+    for seat, is_taken in seats {
+      seat_map.add(if is_taken { "0 " } else { ". " })
+      fitted_map.add(if is_taken { "{groups[seat]} " } else { ". " })
+    }
+
+    seat_map.add("\n")
+    fitted_map.add("\n")
+  }
+
+  expect fit(built_in, seat_map) == parse(fitted_map)
+}
+
+test "a policy fits a map whose rows times seats are over a million" {
+  seat_map = "1 {". ".repeat(1998)}1\n{".\n".repeat(1999)}"
+  expect fit(:steffen, seat_map).group_of == [4000, 3000]
 }

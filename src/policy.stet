@@ -4,7 +4,7 @@
 //     2 2 | 2 .
 //     1 1 | 1 1
 //
-// A bar is the aisle and a period is an empty seat. Both are only there for the reader.
+// A bar is the aisle and a period is an empty seat. Neither affects how the policy boards.
 import ./cabin { Cabin, max_passengers }
 
 pub type Group = Int where it >= 0
@@ -31,31 +31,69 @@ fn Policy.add_row(edit self, groups: [Group]) {
   @group_of.extend(groups)
 }
 
+// Returns another policy for the same cabin.
+pub fn Policy.with_groups(self, take group_of: List<Group>) -> Policy {
+  require group_of.size == @group_of.size
+
+  Policy { cabin: @cabin, group_of }
+}
+
 pub type MapError = bad_seat(line_number: Int, word: List<u8>) | no_passengers | too_many_passengers
 
 const byte_order_mark: [u8] = [0xEF, 0xBB, 0xBF]
+const empty_seat: [u8] = ['.']
 const line_ends = ascii_set("\r\n")
 
 // Reads a seat map. It takes bytes, so that a comment can be in any encoding.
 pub fn parse(seat_map: [u8]) -> Policy {
   var policy = Policy {}, is_too_large = false
+  each_row(seat_map, (seats, line_number) => {
+    match parse_row(seats, line_number, room: max_passengers - policy.group_of.size) {
+      some(groups) => policy.add_row(groups)
+      none => is_too_large = true  // Read on, since a bad word is reported first.
+    }
+  })
+
+  if is_too_large { fail MapError.too_many_passengers }
+  if policy.group_of.is_empty() { fail MapError.no_passengers }
+  policy
+}
+
+// Where a passenger sits in their row. Seats count from 0 at the left, and include the empty ones.
+pub data Position { seat: Int, seats_in_row: Int } where 0 <= seat < seats_in_row
+
+// Returns each passenger's position, in a seat map that `parse` has accepted.
+pub fn positions(seat_map: [u8]) -> List<Position> {
+  var position_of = List<Position>()
+  each_row(seat_map, (seats, _) => {
+    var taken = List<Int>(), seats_in_row = 0
+    each_seat(seats, word => {
+      if word != empty_seat { taken.push(seats_in_row) }
+      seats_in_row += 1
+    })
+
+    for seat in taken { position_of.push(Position { seat, seats_in_row }) }
+  })
+
+  position_of
+}
+
+// Visits each line that has a row, without its comment, and with its number.
+fn each_row<E>(seat_map: [u8], visit: fn([u8], Int) fails E) {
   var unread = seat_map.strip_prefix(byte_order_mark) else seat_map, line_number = 0
   while not unread.is_empty() {
     (line, rest) = cut_line(unread)
     unread = rest
     line_number += 1
     (seats, _) = line.cut('#')
-    if seats.trim().is_empty() { continue }
-
-    match parse_row(seats, line_number, room: max_passengers - policy.group_of.size) {
-      some(groups) => policy.add_row(groups)
-      none => is_too_large = true  // Read on, since a bad word is reported first.
-    }
+    if not seats.trim().is_empty() { visit(seats, line_number) }
   }
+}
 
-  if is_too_large { fail MapError.too_many_passengers }
-  if policy.group_of.is_empty() { fail MapError.no_passengers }
-  policy
+fn each_seat<E>(seats: [u8], visit: fn([u8]) fails E) {
+  for block in seats.split('|') {
+    for word in block.words() { visit(word) }
+  }
 }
 
 // Returns the first line, and what follows its ending. A list of all the lines could take many
@@ -68,13 +106,11 @@ fn cut_line(text: [u8]) -> ([u8], [u8]) {
 // Returns none if the row has more passengers than there's room for. It still checks every word.
 fn parse_row(seats: [u8], line_number: Int, room: Size) -> List<Group>? {
   var groups = List<Group>(), fits = true
-  for block in seats.split('|') {
-    for word in block.words() {
-      if word == ".".bytes { continue }
-      group = parse_group(word) else fail MapError.bad_seat(line_number, word)
-      if groups.size < room { groups.push(group) } else { fits = false }
-    }
-  }
+  each_seat(seats, word => {
+    if word == empty_seat { return }
+    group = parse_group(word) else fail MapError.bad_seat(line_number, word)
+    if groups.size < room { groups.push(group) } else { fits = false }
+  })
 
   if fits { groups } else { none }
 }

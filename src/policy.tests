@@ -84,6 +84,19 @@ test "how a map is laid out never changes its cabin or groups" (lines: List<Line
   }
 }
 
+test "how a map is laid out never changes where people sit" (lines: List<Line>, end: LineEnd) {
+  var expected = List<Position>()
+  for line in lines {
+    for seat, written in line.seats {
+      if written.group is not none {
+        expected.push(Position { seat, seats_in_row: line.seats.size })
+      }
+    }
+  }
+
+  expect positions(write_map(lines, end)) == expected
+}
+
 test "however a map is laid out, a mistake is found on its line" (lines: List<Line>, end: LineEnd) {
   expect parse(concat([write_map(lines, end), "x"])) fails :bad_seat(line_number, "x")
     and line_number == lines.size + 1
