@@ -63,6 +63,12 @@ pub fn Times.add(edit self, other: TrimmedTimes) {
 
 pub fn Times.flights(self) -> Int { @flights_taking.sum() }
 
+pub fn Times.total_turns(self) -> i128 {
+  var total: i128 = 0
+  for turns, flights in @flights_taking { total += i128(turns) * flights }
+  total
+}
+
 // `deviation` is the standard deviation of these flights themselves, so it divides by their number.
 pub data Summary { mean: F64, deviation: F64, best: Size, median: Size, p95: Size, worst: Size }
 

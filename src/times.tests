@@ -50,3 +50,12 @@ test "trimming a part loses nothing" (first: List<Turns>, second: List<Turns>) {
   times.add(trimmed)
   expect times == times_of(first + second)
 }
+
+test "the total is the sum of the flights' turns" (flights: List<Turns>) {
+  expect times_of(flights).total_turns() == flights.sum(turns => Int(turns))
+}
+
+test "the total is exact where an Int or a float wouldn't be" {
+  times = Times { flights_taking: [0, 1, 0, 0, 1 << 62] }
+  expect "{times.total_turns()}" == "18446744073709551617"
+}
