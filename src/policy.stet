@@ -31,6 +31,8 @@ fn Policy.add_row(edit self, groups: [Group]) {
   @group_of.extend(groups)
 }
 
+pub fn Policy.group_count(self) -> Size { Set.of(@group_of).size }
+
 // Returns another policy for the same cabin.
 pub fn Policy.with_groups(self, take group_of: List<Group>) -> Policy {
   require group_of.size == @group_of.size

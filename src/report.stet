@@ -1,13 +1,14 @@
-// Words a contest's results for a terminal.
+// Words a race's results for a terminal. A league's report shares the parts that are public.
 import printf
 import unicode
+import ./cabin { Cabin }
 import ./chart
 import ./contest { Results }
 import ./policy { Policy }
 import ./times { Summary }
 
 const policy_label = "your policy"
-const shuffled_label = "shuffled queue"
+pub const shuffled_label = "shuffled queue"
 
 pub fn render(policy_name: Str, policy: Policy, seed: u64, results: Results) -> Text {
   sections = [
@@ -22,27 +23,37 @@ pub fn render(policy_name: Str, policy: Policy, seed: u64, results: Results) -> 
 }
 
 fn heading(policy_name: Str, policy: Policy, seed: u64, flights: Int) -> Text {
-  passengers = policy.cabin.passenger_count().with_noun("passenger")
-  rows = policy.cabin.row_count.with_noun("row")
-  groups = Set.of(policy.group_of).size.with_noun("group")
+  groups = policy.group_count().with_noun("group")
   "{printf.replace_control_chars(policy_name)} against a shuffled queue\n"
-    + "{passengers} in {rows}, called in {groups}\n"
-    + "{flights.with_noun("flight")}, seed {seed}\n"
+    + "{cabin_size(policy.cabin)}, called in {groups}\n"
+    + flights_line(flights, seed)
+}
+
+pub fn cabin_size(cabin: Cabin) -> Text {
+  "{cabin.passenger_count().with_noun("passenger")} in {cabin.row_count.with_noun("row")}"
+}
+
+pub fn flights_line(flights: Int, seed: u64) -> Text {
+  "{flights.with_noun("flight")}, seed {seed}\n"
 }
 
 fn summary_table(results: Results) -> Text {
   rows: List<List<Text>> = [
-    ["Turns to board", "average", "std dev", "best", "median", "95% within", "worst"],
-    summary_row(policy_label, results.policy.summary()),
-    summary_row(shuffled_label, results.shuffled.summary()),
+    ["Turns to board"] + summary_titles,
+    [policy_label] + summary_cells(results.policy.summary()),
+    [shuffled_label] + summary_cells(results.shuffled.summary()),
   ]
 
   unicode.format_table(rows, [:left, :right, :right, :right, :right, :right, :right])
 }
 
-fn summary_row(label: Str, summary: Summary) -> List<Text> {
+pub const summary_titles: List<Text> = [
+  "average", "std dev", "best", "median", "95% within", "worst",
+]
+
+pub fn summary_cells(summary: Summary) -> List<Text> {
   ranks = [summary.best, summary.median, summary.p95, summary.worst]
-  var cells: List<Text> = [label, summary.mean.to_fixed(2), summary.deviation.to_fixed(2)]
+  var cells: List<Text> = [summary.mean.to_fixed(2), summary.deviation.to_fixed(2)]
   cells + ranks.map(turns => turns.with_commas())
 }
 
@@ -80,8 +91,11 @@ fn verdict(wins: Int, losses: Int) -> Verdict {
 
 fn conclusion(policy: Policy, results: Results) -> Text {
   time_taken = 100.0 * results.policy.summary().mean / results.shuffled.summary().mean
-  floor = policy.cabin.fullest_row_size().with_noun("turn")
   "{verdict(results.wins, results.losses).sentence}\n"
     + "On average, your policy takes {time_taken.to_fixed(1)}% of the shuffled queue's time.\n"
-    + "A perfect policy would board this cabin in {floor}.\n"
+    + perfect_line(policy.cabin)
+}
+
+pub fn perfect_line(cabin: Cabin) -> Text {
+  "A perfect policy would board this cabin in {cabin.fullest_row_size().with_noun("turn")}.\n"
 }

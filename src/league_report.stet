@@ -1,0 +1,70 @@
+// Words a league's results for a terminal.
+import printf
+import unicode
+import ./policy { Policy }
+import ./report
+import ./score { Score, duel_between }
+import ./standings { Standing, close_rival, rank }
+
+// The scores are the policies', and then the shuffled queue's.
+pub fn render(policy_names: [Text], policies: [Policy], seed: u64, scores: [Score]) -> Text {
+  cabin = policies[0].cabin
+  names = policy_names.map(name => printf.replace_control_chars(name)) + [report.shuffled_label]
+  group_counts = policies.map(policy => policy.group_count()) + [1]
+  ranked = rank(scores.map(score => score.times.total_turns()))
+  sections = [
+    "League of {policies.size} policies and a shuffled queue\n{report.cabin_size(cabin)}\n"
+      + report.flights_line(scores[0].times.flights(), seed),
+    standings_table(names, group_counts, scores, ranked),
+    head_to_head_table(names, scores, ranked),
+    verdict(names, scores, ranked) + report.perfect_line(cabin),
+  ]
+
+  sections.join("\n")
+}
+
+fn standings_table(
+  names: [Text],
+  group_counts: [Size],
+  scores: [Score],
+  ranked: [Standing],
+) -> Text {
+  var rows: List<List<Text>> = [["Place", "entrant", "groups"] + report.summary_titles]
+  for Standing { place, entrant } in ranked {
+    labels: List<Text> = ["{place}", names[entrant], group_counts[entrant].with_commas()]
+    rows.push(labels + report.summary_cells(scores[entrant].times.summary()))
+  }
+
+  unicode.format_table(rows, [
+    :right,
+    :left,
+    :right,
+    :right,
+    :right,
+    :right,
+    :right,
+    :right,
+    :right,
+  ])
+}
+
+fn head_to_head_table(names: [Text], scores: [Score], ranked: [Standing]) -> Text {
+  var rows: List<List<Text>> = [["Head to head", "against", "wins", "ties", "losses"]]
+  for at, higher in ranked {
+    for lower in ranked[at + 1..] {
+      duel = duel_between(scores, higher.entrant, lower.entrant)
+      pair: List<Text> = [names[higher.entrant], names[lower.entrant]]
+      rows.push(pair + [duel.wins, duel.ties, duel.losses].map(count => count.with_commas()))
+    }
+  }
+
+  unicode.format_table(rows, [:left, :left, :right, :right, :right])
+}
+
+fn verdict(names: [Text], scores: [Score], ranked: [Standing]) -> Text {
+  top = names[ranked[0].entrant]
+  match close_rival(scores, ranked) {
+    some(rival) => "Too close to call between {top} and {names[rival]}.\n"
+    none => "Winner: {top}\n"
+  }
+}
