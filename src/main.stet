@@ -1,24 +1,30 @@
-// boarding race POLICY | list | show NAME
+// boarding race POLICY | league POLICY POLICY... | list | show NAME
 //
-// Reads the command line and the seat map, and prints the results. No other module uses a port.
+// Reads the command line and the seat maps, and prints the results. No other module uses a port.
 import cli
 import io
 import system
-import ./built_in { Shape }
+import ./built_in { BuiltIn, Shape }
 import ./cabin { max_passengers }
 import ./contest { FlightCount }
-import ./policy { Policy }
+import ./league_report
+import ./policy { Policy, Position }
 import ./quote { quoted }
 import ./report
 import ./typed_count { TypedCount }
 
-// Races a boarding policy against a completely shuffled queue.
+// Races a boarding policy against a completely shuffled queue, or ranks several in a league.
 //
 // A policy is a seat map: a line for each row, front row first, with a group number for each seat.
 // The lowest group boards first. | is the aisle, a period is an empty seat, and # starts a comment.
+//
+// In a league, the policies and the shuffled queue board one cabin on the same flights. The first
+// seat map is the cabin: other maps have to match its rows, and built-in policies are fitted to it.
 type Command =
   | race(policy: cli.FileOrDash, RaceOptions)  // race a built-in policy, a file, or - for stdin
-  | list  // list the built-in policies
+  // rank 2 to 16 policies, and compare each pair
+  | league(policy: List<cli.FileOrDash>, RaceOptions)
+  | list                           // list the built-in policies
   | show(name: Text, ShowOptions)  // print a built-in policy's seat map, to start your own from
 
 data RaceOptions {
@@ -48,6 +54,7 @@ claim never uses Stdin except [io.reader_or_stdin, io.Reader.read_all]
 // The user asked for something that can't be done.
 type Refusal { message: Text }
 
+const max_policies = 16
 const max_map_bytes = 32_000_000
 const map_limit: Text = "a seat map can have at most {max_map_bytes.with_commas()} bytes"
 const cabin_limit: Text = "a cabin can have at most {max_passengers.with_commas()} passengers"
@@ -62,16 +69,19 @@ fn choose_policy(source: cli.FileOrDash, options: RaceOptions) -> Policy {
     return chosen.policy(choose_shape(options.rows, options.seats))
   }
 
-  from_file = read_policy(source)
-  if options.rows is not none or options.seats is not none {
-    fail Refusal { message: "--rows and --seats are only for built-in policies" }
-  }
-
+  from_file = parse_map(source, read_map(source))
+  refuse_resizing(options)
   from_file
 }
 
-fn read_policy(source: cli.FileOrDash) -> Policy {
-  seat_map = io.reader_or_stdin(source.path()).read_all(max_map_bytes) catch e {
+fn refuse_resizing(options: RaceOptions) {
+  if options.rows is not none or options.seats is not none {
+    fail Refusal { message: "--rows and --seats are only for built-in policies" }
+  }
+}
+
+fn read_map(source: cli.FileOrDash) -> List<u8> {
+  io.reader_or_stdin(source.path()).read_all(max_map_bytes) catch e {
     message = match e.reason {
       :missing => "{source.text()}: no such file or built-in policy (see `boarding list`)"
       :too_large => "{policy_name(source)}: {map_limit}"
@@ -80,7 +90,9 @@ fn read_policy(source: cli.FileOrDash) -> Policy {
 
     fail Refusal { message }
   }
+}
 
+fn parse_map(source: cli.FileOrDash, seat_map: [u8]) -> Policy {
   policy.parse(seat_map) catch e {
     problem = match e {
       :bad_seat(line, word) =>
@@ -97,10 +109,72 @@ fn policy_name(source: cli.FileOrDash) -> Text {
   if source.file() is none { "standard input" } else { source.text() }
 }
 
+fn choose_seed(options: RaceOptions) -> u64 {
+  options.seed else u64(Random.below(1_000_000_000))  // This is short enough to type.
+}
+
 fn race(source: cli.FileOrDash, options: RaceOptions) -> Text {
   chosen = choose_policy(source, options)
-  seed = options.seed else u64(Random.below(1_000_000_000))  // This is short enough to type.
+  seed = choose_seed(options)
   report.render(policy_name(source), chosen, seed, contest.race(chosen, options.flights, seed))
+}
+
+// One of a league's policies, before its cabin is settled.
+type Entry = built_in(BuiltIn) | map(name: Text, Policy)
+
+// The seat map that gives a league its cabin.
+type FirstMap { name: Text, policy: Policy, position_of: List<Position> }
+
+// Returns a league's policies, all for one cabin. Every map is read before any cabin is refused.
+fn choose_policies(sources: [cli.FileOrDash], options: RaceOptions) -> List<Policy> {
+  var entries = List<Entry>(), first_map: FirstMap? = none
+  for source in sources {
+    if built_in.find(source.text()) is some(chosen) {
+      entries.push(:built_in(chosen))
+      continue
+    }
+
+    seat_map = read_map(source)
+    (name, from_file) = (policy_name(source), parse_map(source, seat_map))
+    if first_map is none {
+      first_map = FirstMap { name, policy: from_file, position_of: policy.positions(seat_map) }
+    }
+
+    entries.push(:map(name, from_file))
+  }
+
+  first = first_map else return sources.map(source => choose_policy(source, options))
+  refuse_resizing(options)
+  entries.map(entry => first.admit(entry))
+}
+
+fn FirstMap.admit(self, entry: Entry) -> Policy {
+  claim if succeeds { result.cabin == @policy.cabin }
+
+  match entry {
+    :built_in(chosen) => chosen.fitted_to(@policy, @position_of)
+    :map(name, from_file) => {
+      row = from_file.cabin.first_different_row(@policy.cabin) else return from_file
+      fail Refusal { message: "{name}: not the same cabin as {@name}: row {row + 1} differs" }
+    }
+  }
+}
+
+fn league(sources: [cli.FileOrDash], options: RaceOptions) -> Text {
+  if not 2 <= sources.size <= max_policies {
+    fail Refusal { message: "a league takes 2 to {max_policies} policies" }
+  }
+
+  for at, source in sources {
+    if sources[..at].any(earlier => earlier.text() == source.text()) {
+      fail Refusal { message: "{policy_name(source)}: entered twice" }
+    }
+  }
+
+  policies = choose_policies(sources, options)
+  seed = choose_seed(options)
+  scores = contest.league(policies, options.flights, seed)
+  league_report.render(sources.map(policy_name), policies, seed, scores)
 }
 
 fn show(name: Str, options: ShowOptions) -> Text {
@@ -113,6 +187,7 @@ fn show(name: Str, options: ShowOptions) -> Text {
 fn run(command: Command) -> Text {
   match command {
     :race(source, options) => race(source, options)
+    :league(sources, options) => league(sources, options)
     :list => built_in.catalog()
     :show(name, options) => show(name, options)
   }

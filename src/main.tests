@@ -244,3 +244,167 @@ test "a reader that goes away ends the tool with 141" with scenarios {
     expect process.wait_for_exit(1m) == 141
   })
 }
+
+test "a league of built-in policies" with scenarios {
+  expected = """
+    League of 3 policies and a shuffled queue
+    102 passengers in 17 rows
+    75 flights, seed 1
+
+    Place  entrant          groups  average  std dev  best  median  95% within  worst
+        1  reverse-pyramid       6    11.48     0.96     9      12          13     13
+        2  steffen             102    12.00     0.00    12      12          12     12
+        3  back-to-front         4    12.60     1.24    10      12          15     16
+        4  shuffled queue        1    20.76     1.99    17      21          24     26
+
+    Head to head     against         wins  ties  losses
+    reverse-pyramid  steffen           37    27      11
+    reverse-pyramid  back-to-front     46    20       9
+    reverse-pyramid  shuffled queue    75     0       0
+    steffen          back-to-front     37    26      12
+    steffen          shuffled queue    75     0       0
+    back-to-front    shuffled queue    75     0       0
+
+    Winner: reverse-pyramid
+    A perfect policy would board this cabin in 6 turns.
+
+    """
+
+  with_tool(() => {
+    expect run_command("league back-to-front steffen reverse-pyramid -n 75 --seed 1")
+      == CommandResult { stdout: expected }
+  })
+}
+
+test "built-in policies are fitted to a map that's typed after them" with scenarios {
+  expected = """
+    League of 4 policies and a shuffled queue
+    23 passengers in 6 rows
+    25 flights, seed 7
+
+    Place  entrant          groups  average  std dev  best  median  95% within  worst
+        1  reverse-pyramid       5     7.12     0.52     6       7           8      8
+        2  standard input        3     7.28     0.92     6       7           9      9
+        3  steffen              23     8.00     0.00     8       8           8      8
+        4  outside-in            3     9.44     0.90     7       9          11     11
+        5  shuffled queue        1    10.08     1.29     8      10          12     13
+
+    Head to head     against         wins  ties  losses
+    reverse-pyramid  standard input     9     8       8
+    reverse-pyramid  steffen           20     5       0
+    reverse-pyramid  outside-in        24     1       0
+    reverse-pyramid  shuffled queue    24     1       0
+    standard input   steffen           14     9       2
+    standard input   outside-in        22     3       0
+    standard input   shuffled queue    23     2       0
+    steffen          outside-in        23     1       1
+    steffen          shuffled queue    23     2       0
+    outside-in       shuffled queue    12     5       8
+
+    Too close to call between reverse-pyramid and standard input.
+    A perfect policy would board this cabin in 6 turns.
+
+    """
+
+  seat_map = """
+    # first class, then an empty row
+      3 . | 3 3
+    . . . | . . .
+    . 2 2 | 2 2 2
+    2 2 . | 2 2
+    1 1 1 | 1 . 1
+    1 1 1 | 1 1 1
+
+    """
+
+  with_tool(() => {
+    expect run_command(
+      "league outside-in - steffen reverse-pyramid -n 25 --seed 7",
+      input: seat_map,
+    ) == CommandResult { stdout: expected }
+  })
+}
+
+test "two maps that call the same groups share a place, and always tie" with scenarios {
+  expected = """
+    League of 3 policies and a shuffled queue
+    7 passengers in 3 rows
+    21 flights, seed 3
+
+    Place  entrant         groups  average  std dev  best  median  95% within  worst
+        1  b.txt                2     3.19     0.39     3       3           4      4
+        1  a.txt                2     3.19     0.39     3       3           4      4
+        3  shuffled queue       1     3.86     0.64     3       4           5      5
+        4  front-to-back        3     7.00     0.00     7       7           7      7
+
+    Head to head    against         wins  ties  losses
+    b.txt           a.txt              0    21       0
+    b.txt           shuffled queue    14     5       2
+    b.txt           front-to-back     21     0       0
+    a.txt           shuffled queue    14     5       2
+    a.txt           front-to-back     21     0       0
+    shuffled queue  front-to-back     21     0       0
+
+    Too close to call between b.txt and a.txt.
+    A perfect policy would board this cabin in 3 turns.
+
+    """
+
+  with_tool(() => {
+    write_file("a.txt", "2 2 .\n2 1 1\n1 1\n")
+    write_file("b.txt", ". 90 | 90\n0 0 | 90\n0 | 0\n")
+    expect run_command("league b.txt front-to-back a.txt -n 21 --seed 3")
+      == CommandResult { stdout: expected }
+  })
+}
+
+test "nine wins out of nine are too close to call" with scenarios {
+  expected = """
+    League of 2 policies and a shuffled queue
+    6 passengers in 6 rows
+    9 flights, seed 2
+
+    Place  entrant         groups  average  std dev  best  median  95% within  worst
+        1  fast.txt             6     1.00     0.00     1       1           1      1
+        2  slow.txt             6     2.00     0.00     2       2           2      2
+        3  shuffled queue       1     3.44     0.50     3       3           4      4
+
+    Head to head  against         wins  ties  losses
+    fast.txt      slow.txt           9     0       0
+    fast.txt      shuffled queue     9     0       0
+    slow.txt      shuffled queue     9     0       0
+
+    Too close to call between fast.txt and slow.txt.
+    A perfect policy would board this cabin in 1 turn.
+
+    """
+
+  with_tool(() => {
+    write_file("slow.txt", "5\n6\n4\n3\n2\n1\n")
+    write_file("fast.txt", "6\n5\n4\n3\n2\n1\n")
+    expect run_command("league slow.txt fast.txt -n 9 --seed 2")
+      == CommandResult { stdout: expected }
+  })
+}
+
+test "a map with an extra empty row isn't the same cabin" with scenarios {
+  with_tool(() => {
+    write_file("a.txt", "2 2\n1 1\n")
+    write_file("b.txt", "# one row more\n1 . 1\n\n2 2\n. .\n")
+    expect run_command("league a.txt steffen b.txt")
+      == refused("b.txt: not the same cabin as a.txt: row 3 differs")
+  })
+}
+
+test "standard input can't enter twice" with scenarios {
+  with_tool(() => {
+    expect run_command("league - steffen -", input: "x\n")
+      == refused("standard input: entered twice")
+  })
+}
+
+test "a league needs a second policy" with scenarios {
+  with_tool(() => {
+    expect run_command("league steffen") == refused("a league takes 2 to 16 policies")
+  })
+}
