@@ -113,7 +113,7 @@ test "only a built-in policy's cabin can be resized" with scenarios {
 }
 
 test "a built-in cabin of over a million passengers is refused" with scenarios {
-  command = each("race outside-in -n 1", "show steffen")
+  command = each("race outside-in -n 1", "show steffen", "league steffen outside-in -n 1")
   shape = each(
     "--rows 166667",
     "--seats 58824",
@@ -406,5 +406,57 @@ test "standard input can't enter twice" with scenarios {
 test "a league needs a second policy" with scenarios {
   with_tool(() => {
     expect run_command("league steffen") == refused("a league takes 2 to 16 policies")
+  })
+}
+
+test "a league takes sixteen policies, and not none or seventeen" with scenarios {
+  names = List.filled_by(16, copies => "{"./".repeat(copies)}zones.txt").join(" ")
+  with_tool(() => {
+    report = run_command("league {names} -n 3").stdout
+    expect report.starts_with("League of 16 policies") and report.lines().size == 10 + 17 + 136
+    expect run_command(each("league", "league {names} steffen", "league {names} zones.txt"))
+      == refused("a league takes 2 to 16 policies")
+  })
+}
+
+// Each of these also has a fault that comes later, or a second one of its own kind.
+test "a league is refused for the first of its faults" with scenarios {
+  (arguments, message) = each(
+    ("absent", "a league takes 2 to 16 policies"),
+    ("absent steffen steffen absent", "steffen: entered twice"),
+    ("steffen steffen --rows 166667", "steffen: entered twice"),
+    ("zones.txt short - absent --rows 3", "standard input: the seat map has no passengers"),
+    (
+      "steffen absent - --rows 166667",
+      "absent: no such file or built-in policy (see `boarding list`)",
+    ),
+    ("zones.txt short --seats 4", "--rows and --seats are only for built-in policies"),
+    ("steffen zones.txt --rows 166667", "--rows and --seats are only for built-in policies"),
+    (
+      "steffen zones.txt ./zones.txt short narrow",
+      "short: not the same cabin as zones.txt: row 2 differs",
+    ),
+  )
+  with_tool(() => {
+    write_file("short", "1 1 1 1\n")
+    write_file("narrow", "1\n")
+    expect run_command("league {arguments}") == refused(message)
+  })
+}
+
+test "the row that differs is written without commas" with scenarios {
+  with_tool(() => {
+    write_file("long", "1\n".repeat(1200))
+    expect run_command("league - long", input: "1\n".repeat(1201))
+      == refused("long: not the same cabin as standard input: row 1201 differs")
+  })
+}
+
+test "the seed that's printed repeats the league" with scenarios {
+  with_tool(() => {
+    first = run_command("league zones.txt outside-in -n 50")
+    (_, some(rest)) = first.stdout.cut_text("seed ") else panic("no seed was printed")
+    expect run_command("league zones.txt outside-in -n 50 --seed {rest.lines()[0]}") == first
+    expect run_command("league zones.txt outside-in -n 50") != first
   })
 }

@@ -39,6 +39,7 @@ expect_report 819373996 full.txt
 
 { cat full.txt; echo 3; } > over.txt
 expect_refusal "over.txt: $too_many" race over.txt -n 1
+expect_refusal "over.txt: $too_many" league full.txt over.txt -n 1
 repeat '1 ' 1000001 | tr -d '\n' | expect_refusal "standard input: $too_many" race - -n 1
 
 # A bad word is reported first, however far past the last passenger that fits.
@@ -63,6 +64,7 @@ expect_report 1876332556 - < longest.txt
 
 echo >> longest.txt
 expect_refusal "longest.txt: $too_long" race longest.txt -n 1
+expect_refusal "longest.txt: $too_long" league full.txt longest.txt -n 1
 expect_refusal "standard input: $too_long" race - -n 1 < longest.txt
 
 # Too many bytes is reported before a bad word or too many passengers.

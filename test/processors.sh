@@ -19,10 +19,10 @@ build no-vectors --dev
 PROGRAM=$here/no-avx512 sh "$project/test/evening.sh"
 
 expect_same_contest() {
-  ./widest race "$@" > expected
+  ./widest "$@" > expected
   for other in no-avx512 no-vectors; do
-    "./$other" race "$@" > actual
-    diff expected actual || { echo "race $* differs in the build with $other"; exit 1; }
+    "./$other" "$@" > actual
+    diff expected actual || { echo "$* differs in the build with $other"; exit 1; }
   done
 }
 
@@ -30,9 +30,12 @@ expect_same_contest() {
 for shape in 1x1 2x1 7x1 4x2 9x7 8x8 13x5 17x7 18x7 9x8 16x8 43x3 25x7 26x7 32x6 193x1 33x7 34x7 \
   255x4 128x8 1x1024; do
   for policy in free-for-all reverse-pyramid; do
-    expect_same_contest "$policy" --rows "${shape%x*}" --seats "${shape#*x}" -n 1000 --seed 6
+    expect_same_contest race "$policy" --rows "${shape%x*}" --seats "${shape#*x}" -n 1000 --seed 6
   done
+
+  expect_same_contest league outside-in steffen back-to-front \
+    --rows "${shape%x*}" --seats "${shape#*x}" -n 200 --seed 6
 done
 
 # With this seed, flight 5 has to throw a draw away (see src/contest.tests).
-expect_same_contest outside-in --rows 3 --seats 2 -n 100 --seed $((0x673b8a0f0f995632))
+expect_same_contest race outside-in --rows 3 --seats 2 -n 100 --seed $((0x673b8a0f0f995632))
