@@ -1,4 +1,5 @@
 // Who sits where. Only a passenger's row matters to the aisle, so that's all a cabin records.
+part proofs/cabin
 
 // Empty seats don't count toward this.
 pub const max_passengers = 1_000_000
@@ -36,8 +37,17 @@ pub spec fn Cabin.row_size(self, row: Int) -> Int? {
 }
 
 fn Cabin.row_sizes(self) -> List<Size> {
+  claim result.size == @row_count and every row, size in result { size == @row_size(row) }
+
   var sizes = List.filled(@row_count, Size(0))
-  for row in @row_of { sizes[row] += 1 }
+  for passenger, row in @row_of {
+    invariant every each, size in sizes {
+      size == @row_of[..passenger].count(other => other == each)
+    }
+
+    sizes[row] += 1
+  }
+
   sizes
 }
 
@@ -56,9 +66,12 @@ pub fn Cabin.first_different_row(self, other: Cabin) -> Row? {
 
   (ours, theirs) = (@row_sizes(), other.row_sizes())
   for row in 0..max(ours.size, theirs.size) {
+    invariant every earlier in 0..row { @row_size(earlier) == other.row_size(earlier) }
+
     if ours.get(row) != theirs.get(row) { return row }
   }
 
+  proof sizes_decide_cabin(self, other)
   none
 }
 

@@ -5,7 +5,7 @@ part proofs/contest
 import parallel
 import random
 import ./cabin { Passenger }
-import ./duel { TurnCount }
+import ./duel { Duel, TurnCount, leads_of }
 import ./field { Field }
 import ./fleet
 import ./flights { Flight, Setup }
@@ -57,6 +57,9 @@ pub spec fn Results.describes(self, flown: [Flight]) -> Bool {
 }
 
 fn Results.new(scores: [Score]) -> Results {
+  proved require scores.size == 2, scores[1].duels.size == 1
+  proved require scores[0].flights() == scores[1].flights()
+
   duel = duel_between(scores, 0, 1)
   Results {
     policy: scores[0].times,
@@ -132,9 +135,31 @@ fn Airport.fly(edit self, seed: u64, first: Int, end: Int, edit scores: [Score])
 
   var next = first
   while next < end {
+    invariant first <= next <= end and @field == old @field
+    invariant are_scores(scores, @field, seed, first, next)
+
     count = min(end - next, fleet.size)
     @board_round(seed, next, count)
-    for entrant, own in @rounds { scores[entrant].record(own, @rounds[..entrant], count) }
+    for entrant, own in @rounds {
+      invariant every other, score in scores {
+        score.times.flights_taking.size == @queue.size + 1
+          and is_score(
+            score,
+            @field,
+            other,
+            seed,
+            first,
+            if other < entrant { next + count } else { next },
+          )
+      }
+
+      spec earlier = scores[entrant]
+      prove @field.is_round(own, entrant, seed, next, count)
+      prove every at in 0..count { own[at] <= @queue.size }
+      scores[entrant].record(own, @rounds[..entrant], count)
+      proof add_round(earlier, scores[entrant], @rounds, @field, entrant, seed, first, next, count)
+    }
+
     next += count
   }
 }
@@ -148,6 +173,8 @@ fn Airport.board_round(edit self, seed: u64, first: Int, count: Size) {
   if edit @hub is some(fleet_hub) and fleet_hub.fly(seed, first, edit @rounds) { return }
 
   for at in 0..count {
+    invariant every entrant, round in @rounds { @field.is_round(round, entrant, seed, first, at) }
+
     var rng = random.stream(seed, first + at)
 
     // The shuffled queue draws first, and each policy goes on from there with a copy. So all
@@ -155,6 +182,11 @@ fn Airport.board_round(edit self, seed: u64, first: Int, count: Size) {
     @field.open_gate.line_up(edit rng, edit @queue)
     @rounds[@field.policy_gates.size][at] = @scorer.turns(@queue)
     for entrant, policy_gate in @field.policy_gates {
+      invariant every other, round in @rounds {
+        is_done = other < entrant or other == @field.policy_gates.size
+        @field.is_round(round, other, seed, first, at + Int(is_done))
+      }
+
       var own_rng = copy rng
       policy_gate.line_up(edit own_rng, edit @queue)
       @rounds[entrant][at] = @scorer.turns(@queue)
@@ -209,7 +241,17 @@ pub fn race(policy: Policy, flights: FlightCount, seed: u64) -> Results uses not
   claim terminates
   claim same as plain_race
 
-  Results(league([policy], flights, seed))
+  scores = league([policy], flights, seed)
+  results = Results(scores)
+  proof race_is_a_league(results, scores, Field([policy]), seed, flights)
+  prove Field([policy]).setup(0) == setup_for(policy)
+  proof flights_decide_results(
+    results,
+    plain_race(policy, flights, seed),
+    setup_for(policy).flights(seed, 0, flights),
+    policy.cabin.row_of.size,
+  )
+  results
 }
 
 // The same contest, a flight at a time and on one core.
@@ -220,6 +262,8 @@ fn plain_race(policy: Policy, flights: FlightCount, seed: u64) -> Results {
   field = Field([policy])
   var airport = Airport(field, none), scores = blank_scores(field)
   airport.fly(seed, 0, flights, edit scores)
+  proof race_is_a_league(Results(scores), scores, field, seed, flights)
+  prove field.setup(0) == setup_for(policy)
   Results(scores)
 }
 
@@ -238,16 +282,85 @@ pub fn league(policies: [Policy], flights: FlightCount, seed: u64) -> List<Score
     fly_batch(field, seed, first, batch_start(flights, batch_count, batch + 1))
   })
 
+  prove every batch, scores in batches {
+    is_batch(
+      scores,
+      field,
+      seed,
+      batch_start(flights, batch_count, batch),
+      batch_start(flights, batch_count, batch + 1),
+    )
+  }
+
   var totals = blank_scores(field)
-  for scores in batches {
-    for entrant, score in scores { totals[entrant].add(score) }
+  for batch, scores in batches {
+    spec first = batch_start(flights, batch_count, batch)
+
+    invariant are_scores(totals, field, seed, 0, first)
+
+    spec end = batch_start(flights, batch_count, batch + 1)
+    prove is_batch(scores, field, seed, first, end)
+    prove 0 <= first <= end <= flights
+    for entrant, score in scores {
+      invariant totals.size == scores.size
+      invariant every other, total in totals {
+        total.times.flights_taking.size == field.cabin.row_of.size + 1
+          and is_score(total, field, other, seed, 0, if other < entrant { end } else { first })
+      }
+
+      spec earlier = totals[entrant]
+      totals[entrant].add(score)
+      proof add_batch(earlier, score, totals[entrant], field, entrant, seed, first, end)
+    }
   }
 
   totals
 }
 
+// On every flight, an entrant takes the turns that its own race gives it, and so does the shuffled
+// queue. Neither depends on who else enters, or in what order.
+pub proof fn entrants_fly_as_they_race(policies: [Policy], entrant: Size, seed: u64, number: Int) {
+  require entrant < policies.size, every policy in policies { policy.cabin == policies[0].cabin }
+
+  raced = setup_for(policies[entrant]).flight(seed, number)
+  claim Field(policies).turns(entrant, seed, number) == raced.policy_turns
+  claim Field(policies).turns(policies.size, seed, number) == raced.shuffled_turns
+}
+
+// From either side, a pair's duel counts every flight once. An entrant's total is the sum of its
+// turns, and nobody is clearly ahead of a rival whose total is as good.
+pub proof fn every_pair_is_judged_fairly(
+  scores: [Score],
+  field: Field,
+  entrant: Size,
+  rival: Size,
+  seed: u64,
+  flights: FlightCount,
+) {
+  require are_scores(scores, field, seed, 0, flights)
+  require entrant < scores.size, rival < scores.size, entrant != rival
+  claim duel_between(scores, entrant, rival)
+    .describes(field.leads(entrant, rival, seed, 0, flights))
+  claim scores[entrant].times.total_turns() == field.times(entrant, seed, 0, flights).sum()
+  claim if duel_between(scores, entrant, rival).is_clearly_ahead() {
+    scores[entrant].times.total_turns() < scores[rival].times.total_turns()
+  }
+
+  leads_mirror(field, entrant, rival, seed, flights)
+  counts_give_total(
+    scores[entrant].times,
+    field,
+    entrant,
+    seed,
+    flights,
+    field.cabin.row_of.size + 1,
+  )
+  counts_give_total(scores[rival].times, field, rival, seed, flights, field.cabin.row_of.size + 1)
+}
+
 fn fly_batch(field: Field, seed: u64, first: Int, end: Int) -> List<TrimmedScore> {
   proved require 0 <= first <= end
+  claim is_batch(result, field, seed, first, end)
 
   var airport = Airport(field, hub.for_field(field)), scores = blank_scores(field)
   airport.fly(seed, first, end, edit scores)
@@ -259,5 +372,9 @@ fn fly_batch(field: Field, seed: u64, first: Int, end: Int) -> List<TrimmedScore
 // Returns the number of a batch's first flight. Where the flights don't divide evenly, the first
 // batches have one extra.
 fn batch_start(flights: Int, batches: Int, batch: Int) -> Int {
+  proved require flights >= 0, 0 <= batch <= batches, 1 <= batches <= max_batches
+  claim never panics
+
+  prove 0 <= batch * (flights / batches) <= batches * (flights / batches)
   batch * (flights / batches) + min(batch, flights % batches)
 }

@@ -56,7 +56,16 @@ pub fn Duel.new(ours: [TurnCount], theirs: [TurnCount]) -> Duel {
 
   var wins = 0, losses = 0, total_lead = 0, squared_leads = 0
   for flight, turns in ours {
+    spec done = leads_of(ours, theirs)[..flight]
+
+    invariant wins == done.count(each => each > 0) and losses == done.count(each => each < 0)
+    invariant flight - wins - losses == done.count(each => each == 0)
+    invariant total_lead == done.sum() and squared_leads == done.sum(each => each * each)
+    invariant -max_passengers * losses <= total_lead <= max_passengers * wins
+    invariant 0 <= squared_leads <= max_passengers * max_passengers * flight
+
     lead = theirs[flight] - turns
+    prove leads_of(ours, theirs)[..flight + 1] == done + [lead]
     wins += Int(lead > 0)
     losses += Int(lead < 0)
     total_lead += lead

@@ -2,9 +2,10 @@
 // order and then the shuffled queue.
 import ./cabin { Cabin, max_passengers }
 import ./flights { Setup }
-import ./gate { Gate }
+import ./gate { Gate, after_spans, every_queue_is_legal }
 import ./policy { Policy }
 import ./score { Round }
+import ./shuffles { stream_for }
 
 pub type Field {
   pub readonly cabin: Cabin,
@@ -40,6 +41,12 @@ pub spec fn Field.setup(self, entrant: Int) -> Setup {
 }
 
 pub spec fn Field.turns(self, entrant: Int, seed: u64, number: Int) -> Int {
+  claim 0 <= result <= @cabin.row_of.size by {
+    rng = stream_for(seed, number)
+    every_queue_is_legal(@open_gate, rng)
+    every_queue_is_legal(@setup(entrant).policy_gate, after_spans(@open_gate.spans, rng))
+  }
+
   flight = @setup(entrant).flight(seed, number)
   if entrant < @policy_gates.size { flight.policy_turns } else { flight.shuffled_turns }
 }

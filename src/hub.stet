@@ -116,15 +116,41 @@ pub fn Hub.fly(edit self, seed: u64, first_flight: Int, edit rounds: [Round]) ->
   claim terminates
 
   var both_dice = fleet.new_dice(seed, first_flight)
-  shuffled = @lounge.board(@open_gate, edit both_dice) else return false
+  shuffled = @lounge.board(
+    @open_gate,
+    edit both_dice,
+    proof_only(@field.open_gate),
+    proof_only(@field.cabin),
+  ) else return false
   fill_round(edit rounds[@policy_sides.size], shuffled)
   for entrant, side in @policy_sides {
+    invariant @lounge.rank_of == old @lounge.rank_of
+    invariant @field.is_round(
+      rounds[@policy_sides.size],
+      @policy_sides.size,
+      seed,
+      first_flight,
+      fleet.size,
+    )
+    invariant every earlier in 0..entrant {
+      @field.is_round(rounds[earlier], earlier, seed, first_flight, fleet.size)
+    }
+
     turns = match side {
       :fixed(turns) => turns
       :drawn(policy_gate) => {
         var own_dice = copy both_dice
-        @lounge.board(policy_gate, edit own_dice) else return false
+        @lounge.board(
+          policy_gate,
+          edit own_dice,
+          proof_only(@field.policy_gates[entrant]),
+          proof_only(@field.cabin),
+        ) else return false
       }
+    }
+
+    prove every lane in 0..fleet.size {
+      turns[lane] == @field.turns(entrant, seed, first_flight + lane)
     }
 
     fill_round(edit rounds[entrant], turns)
@@ -140,8 +166,26 @@ fn fill_round(edit round: Round, turns: Turns) {
 }
 
 // Lines up a gate's queues, and times them. Returns none if the dice are out of step.
-fn Lounge.board(edit self, gate: FleetGate, edit both_dice: FleetDice) -> Turns? {
-  gate.line_up(edit both_dice, edit @benches, edit @queues)
+fn Lounge.board(
+  edit self,
+  fast: FleetGate,
+  edit both_dice: FleetDice,
+  gate: ProofOnly<Gate>,
+  cabin: ProofOnly<Cabin>,
+) -> Turns? {
+  proved require are_ranks_for(@rank_of, cabin.row_of), stands_for(fast, gate, @rank_of)
+  claim if result is some(turns) {
+    every lane in 0..fleet.size {
+      rng = fleet.rng_in(old both_dice, lane)
+      turns[lane] == turns_to_board(rows_of(gate.queue(rng), cabin.row_of))
+        and fleet.rng_in(both_dice, lane) == after_spans(gate.spans, rng)
+    }
+  }
+
+  claim @rank_of == old @rank_of
+
+  fast.line_up(edit both_dice, edit @benches, edit @queues)
+  proof queues_are_the_gates(@queues, fast, gate, @rank_of, cabin.row_of, old both_dice, both_dice)
   if both_dice.any(half => half.out_of_step != 0) { return none }
   @turns()
 }

@@ -19,23 +19,48 @@ pub inline fn Score.new(entrant: Size, max_turns: Size) -> Score {
   Score { times: Times(max_turns), duels: List.filled(entrant, Duel.unplayed()) }
 }
 
+pub spec fn Score.has_recorded(
+  self,
+  before: Score,
+  own: Round,
+  earlier: [Round],
+  count: Int,
+) -> Bool {
+  0 <= count <= fleet.size
+    and @flights() == before.flights() + count
+    and (every turns: Int {
+      @times.taking(turns)
+        == before.times.taking(turns) + own[..count].count(taken => taken == turns)
+    })
+    and @duels.size == before.duels.size == earlier.size
+    and every rival, duel in @duels {
+      duel.has_added(before.duels[rival], leads_of(own[..count], earlier[rival][..count]))
+    }
+}
+
 // Records the first `count` flights of its own round, against those of the earlier entrants.
 pub fn Score.record(edit self, own: Round, earlier: [Round], count: Size) {
   require count <= fleet.size, earlier.size == @duels.size
   proved require @flights() + count <= Int.max_value()
   proved require every turns in own[..count] { turns < @times.flights_taking.size }
   claim @times.flights_taking.size == old @times.flights_taking.size
-  claim @flights() == (old self).flights() + count and @duels.size == earlier.size
-  claim every turns: Int {
-    @times.taking(turns) == (old @times).taking(turns) + own[..count].count(taken => taken == turns)
+  claim @has_recorded(old self, own, earlier, count)
+
+  for at, taken in own[..count] {
+    invariant @times.flights_taking.sum() == (old @times).flights_taking.sum() + at
+    invariant every turns: Int {
+      @times.taking(turns) == (old @times).taking(turns) + own[..at].count(each => each == turns)
+    }
+
+    @times.record(taken)
   }
 
-  claim every rival, duel in @duels {
-    duel.has_added((old @duels)[rival], leads_of(own[..count], earlier[rival][..count]))
-  }
-
-  for turns in own[..count] { @times.record(turns) }
   for rival, theirs in earlier {
+    invariant every later in rival..earlier.size { @duels[later] == (old @duels)[later] }
+    invariant every done in 0..rival {
+      @duels[done].has_added((old @duels)[done], leads_of(own[..count], earlier[done][..count]))
+    }
+
     @duels[rival] = @duels[rival].plus(Duel(own[..count], theirs[..count]))
   }
 }
@@ -50,16 +75,21 @@ pub fn Score.trimmed(self) -> TrimmedScore {
   TrimmedScore { times: @times.trimmed(), duels: @duels }
 }
 
+pub spec fn Score.is_sum_of(self, one: Score, other: TrimmedScore) -> Bool {
+  @flights() == one.flights() + other.flights()
+    and (every turns: Int {
+      @times.taking(turns) == one.times.taking(turns) + other.times.taking(turns)
+    })
+    and @duels.size == one.duels.size == other.duels.size
+    and every rival, duel in @duels { duel.is_sum_of(one.duels[rival], other.duels[rival]) }
+}
+
 pub fn Score.add(edit self, other: TrimmedScore) {
   require other.duels.size == @duels.size
+  proved require other.times.fastest + other.times.counts.size <= @times.flights_taking.size
   proved require @flights() + other.flights() <= Int.max_value()
   claim @times.flights_taking.size == old @times.flights_taking.size
-  claim @flights() == (old self).flights() + other.flights() and @duels.size == other.duels.size
-  claim every turns: Int {
-    @times.taking(turns) == (old @times).taking(turns) + other.times.taking(turns)
-  }
-
-  claim every rival, duel in @duels { duel.is_sum_of((old @duels)[rival], other.duels[rival]) }
+  claim @is_sum_of(old self, other)
 
   @times.add(other.times)
   for rival, later in other.duels { @duels[rival] = @duels[rival].plus(later) }

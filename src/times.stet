@@ -63,9 +63,21 @@ pub fn Times.add(edit self, other: TrimmedTimes) {
 
 pub fn Times.flights(self) -> Int { @flights_taking.sum() }
 
+// The total turns of the flights that each took fewer than this.
+pub spec fn Times.total_below(self, limit: Int) -> Int {
+  if limit <= 0 { 0 } else { @total_below(limit - 1) + (limit - 1) * @taking(limit - 1) }
+}
+
 pub fn Times.total_turns(self) -> i128 {
+  claim result == @total_below(@flights_taking.size)
+
   var total: i128 = 0
-  for turns, flights in @flights_taking { total += i128(turns) * flights }
+  for turns, flights in @flights_taking {
+    invariant total == @total_below(turns)
+
+    total += i128(turns) * flights
+  }
+
   total
 }
 

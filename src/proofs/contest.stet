@@ -1,13 +1,190 @@
 // Why recording flights in fleets and batches gives the counts of them all.
 part of contest
 
-proof fn someone_sits_down_every_turn(setup: Setup, seed: u64, number: Int) {
-  claim setup.flight(seed, number).policy_turns <= setup.policy_gate.group_of.size
-  claim setup.flight(seed, number).shuffled_turns <= setup.open_gate.group_of.size
+// This is the entrant's score for the flights first..end, and can be added to a whole contest's.
+spec fn is_part(
+  score: TrimmedScore,
+  field: Field,
+  entrant: Int,
+  seed: u64,
+  first: Int,
+  end: Int,
+) -> Bool {
+  flown = field.times(entrant, seed, first, end)
+  score.flights() == end - first
+    and score.times.fastest + score.times.counts.size <= field.cabin.row_of.size + 1
+    and (every turns: Int {
+      score.times.taking(turns) == flown.count(taken => taken == turns)
+    })
+    and score.duels.size == entrant
+    and every rival, duel in score.duels {
+      duel.describes(field.leads(entrant, rival, seed, first, end))
+    }
+}
 
-  rng = stream_for(seed, number)
-  gate.every_queue_is_legal(setup.open_gate, rng)
-  gate.every_queue_is_legal(setup.policy_gate, gate.after_spans(setup.open_gate.spans, rng))
+spec fn is_batch(scores: [TrimmedScore], field: Field, seed: u64, first: Int, end: Int) -> Bool {
+  opaque
+
+  scores.size == field.policy_gates.size + 1
+    and every entrant, score in scores { is_part(score, field, entrant, seed, first, end) }
+}
+
+proof fn times_join(field: Field, entrant: Int, seed: u64, first: Int, middle: Int, end: Int) {
+  require first <= middle <= end
+  claim field.times(entrant, seed, first, end)
+    == field.times(entrant, seed, first, middle) + field.times(entrant, seed, middle, end)
+}
+
+proof fn leads_join(
+  field: Field,
+  entrant: Int,
+  rival: Int,
+  seed: u64,
+  first: Int,
+  middle: Int,
+  end: Int,
+) {
+  require first <= middle <= end
+  claim field.leads(entrant, rival, seed, first, end)
+    == field.leads(entrant, rival, seed, first, middle)
+      + field.leads(entrant, rival, seed, middle, end)
+}
+
+proof fn add_leads(before: Duel, after: Duel, leads: [Int], more: [Int]) {
+  require before.describes(leads), after.has_added(before, more)
+  claim after.describes(leads + more)
+}
+
+proof fn add_round(
+  before: Score,
+  after: Score,
+  rounds: [Round],
+  field: Field,
+  entrant: Int,
+  seed: u64,
+  first: Int,
+  next: Int,
+  count: Int,
+) {
+  require 0 <= entrant < rounds.size, first <= next, 0 <= count <= fleet.size
+  require every other, round in rounds { field.is_round(round, other, seed, next, count) }
+  require is_score(before, field, entrant, seed, first, next)
+  require after.has_recorded(before, rounds[entrant], rounds[..entrant], count)
+  claim is_score(after, field, entrant, seed, first, next + count)
+
+  end = next + count
+  prove rounds[entrant][..count] == field.times(entrant, seed, next, end)
+  times_join(field, entrant, seed, first, next, end)
+  prove every rival, duel in after.duels {
+    duel.describes(field.leads(entrant, rival, seed, first, end))
+  } by {
+    more = field.leads(entrant, rival, seed, next, end)
+    prove leads_of(rounds[entrant][..count], rounds[rival][..count]) == more
+    leads_join(field, entrant, rival, seed, first, next, end)
+    add_leads(before.duels[rival], duel, field.leads(entrant, rival, seed, first, next), more)
+  }
+}
+
+proof fn add_batch(
+  before: Score,
+  batch: TrimmedScore,
+  after: Score,
+  field: Field,
+  entrant: Int,
+  seed: u64,
+  first: Int,
+  end: Int,
+) {
+  require 0 <= first <= end, is_score(before, field, entrant, seed, 0, first)
+  require is_part(batch, field, entrant, seed, first, end), after.is_sum_of(before, batch)
+  claim is_score(after, field, entrant, seed, 0, end)
+
+  times_join(field, entrant, seed, 0, first, end)
+  prove every rival, duel in after.duels {
+    duel.describes(field.leads(entrant, rival, seed, 0, end))
+  } by {
+    more = field.leads(entrant, rival, seed, first, end)
+    leads_join(field, entrant, rival, seed, 0, first, end)
+    add_leads(before.duels[rival], duel, field.leads(entrant, rival, seed, 0, first), more)
+  }
+}
+
+proof fn race_is_a_league(
+  results: Results,
+  scores: [Score],
+  field: Field,
+  seed: u64,
+  flights: Int,
+) {
+  require field.policy_gates.size == 1, are_scores(scores, field, seed, 0, flights)
+  require results.policy == scores[0].times, results.shuffled == scores[1].times
+  require results.wins == scores[1].duels[0].losses, results.ties == scores[1].duels[0].ties
+  require results.losses == scores[1].duels[0].wins
+  claim results.describes(field.setup(0).flights(seed, 0, flights))
+
+  prove every turns: Int { counts_agree(field, seed, flights, turns) } by {
+    race_counts_agree(field, seed, flights, turns)
+  }
+
+  race_counts_agree(field, seed, flights, 0)
+}
+
+spec fn counts_agree(field: Field, seed: u64, end: Int, turns: Int) -> Bool {
+  (flown, leads) = (field.setup(0).flights(seed, 0, end), field.leads(1, 0, seed, 0, end))
+  flown.count(flight => flight.policy_turns < flight.shuffled_turns)
+      == leads.count(lead => lead < 0)
+    and flown.count(flight => flight.policy_turns == flight.shuffled_turns)
+      == leads.count(lead => lead == 0)
+    and flown.count(flight => flight.policy_turns > flight.shuffled_turns)
+      == leads.count(lead => lead > 0)
+    and flown.count(flight => flight.policy_turns == turns)
+      == field.times(0, seed, 0, end).count(taken => taken == turns)
+    and flown.count(flight => flight.shuffled_turns == turns)
+      == field.times(1, seed, 0, end).count(taken => taken == turns)
+}
+
+proof fn race_counts_agree(field: Field, seed: u64, end: Int, turns: Int) {
+  decreases end
+  require field.policy_gates.size == 1, end >= 0
+  claim counts_agree(field, seed, end, turns)
+
+  if end > 0 {
+    (setup, last) = (field.setup(0), end - 1)
+    race_counts_agree(field, seed, last, turns)
+    prove setup.flights(seed, 0, end) == setup.flights(seed, 0, last) + [setup.flight(seed, last)]
+    one_more_flight(field, 1, 0, seed, last)
+    one_more_flight(field, 0, 1, seed, last)
+  }
+}
+
+proof fn one_more_flight(field: Field, entrant: Int, rival: Int, seed: u64, last: Int) {
+  require last >= 0
+
+  turns = field.turns(entrant, seed, last)
+  claim field.times(entrant, seed, 0, last + 1) == field.times(entrant, seed, 0, last) + [turns]
+  claim field.leads(entrant, rival, seed, 0, last + 1)
+    == field.leads(entrant, rival, seed, 0, last) + [field.turns(rival, seed, last) - turns]
+}
+
+proof fn leads_mirror(field: Field, entrant: Int, rival: Int, seed: u64, end: Int) {
+  decreases end
+  require end >= 0
+
+  ours = field.leads(entrant, rival, seed, 0, end)
+  theirs = field.leads(rival, entrant, seed, 0, end)
+  claim ours.count(lead => lead > 0) == theirs.count(lead => lead < 0)
+  claim ours.count(lead => lead == 0) == theirs.count(lead => lead == 0)
+  claim ours.count(lead => lead < 0) == theirs.count(lead => lead > 0)
+  claim ours.sum() == -theirs.sum()
+  claim ours.sum(lead => lead * lead) == theirs.sum(lead => lead * lead)
+  claim ours.sum()
+    == field.times(rival, seed, 0, end).sum() - field.times(entrant, seed, 0, end).sum()
+
+  if end > 0 {
+    leads_mirror(field, entrant, rival, seed, end - 1)
+    one_more_flight(field, entrant, rival, seed, end - 1)
+    one_more_flight(field, rival, entrant, seed, end - 1)
+  }
 }
 
 proof fn flights_decide_results(one: Results, other: Results, flown: [Flight], most_turns: Int) {
@@ -18,5 +195,47 @@ proof fn flights_decide_results(one: Results, other: Results, flown: [Flight], m
   prove every turns in 0..=most_turns {
     one.policy.taking(turns) == other.policy.taking(turns)
       and one.shuffled.taking(turns) == other.shuffled.taking(turns)
+  }
+}
+
+// A total that's worked out from the counts is the sum of the flights' turns.
+proof fn counts_give_total(
+  times: Times,
+  field: Field,
+  entrant: Int,
+  seed: u64,
+  end: Int,
+  limit: Int,
+) {
+  flown = field.times(entrant, seed, 0, end)
+
+  decreases limit
+  require times.describes(flown), end >= 0, limit >= 0
+
+  claim times.total_below(limit) == sum_below(flown, limit)
+  claim if limit > field.cabin.row_of.size { times.total_below(limit) == flown.sum() }
+
+  if limit > 0 {
+    counts_give_total(times, field, entrant, seed, end, limit - 1)
+    raise_limit(field, entrant, seed, end, limit - 1)
+  }
+}
+
+spec fn sum_below(flown: [Int], limit: Int) -> Int {
+  flown.sum(turns => if 0 <= turns < limit { turns } else { 0 })
+}
+
+proof fn raise_limit(field: Field, entrant: Int, seed: u64, end: Int, limit: Int) {
+  decreases end
+  require end >= 0, limit >= 0
+
+  flown = field.times(entrant, seed, 0, end)
+  claim sum_below(flown, limit + 1)
+    == sum_below(flown, limit) + limit * flown.count(taken => taken == limit)
+  claim if limit >= field.cabin.row_of.size { sum_below(flown, limit + 1) == flown.sum() }
+
+  if end > 0 {
+    raise_limit(field, entrant, seed, end - 1, limit)
+    one_more_flight(field, entrant, entrant, seed, end - 1)
   }
 }
