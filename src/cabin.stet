@@ -40,13 +40,7 @@ fn Cabin.row_sizes(self) -> List<Size> {
   claim result.size == @row_count and every row, size in result { size == @row_size(row) }
 
   var sizes = List.filled(@row_count, Size(0))
-  for passenger, row in @row_of {
-    invariant every each, size in sizes {
-      size == @row_of[..passenger].count(other => other == each)
-    }
-
-    sizes[row] += 1
-  }
+  for row in @row_of { sizes[row] += 1 }
 
   sizes
 }
@@ -66,8 +60,6 @@ pub fn Cabin.first_different_row(self, other: Cabin) -> Row? {
 
   (ours, theirs) = (@row_sizes(), other.row_sizes())
   for row in 0..max(ours.size, theirs.size) {
-    invariant every earlier in 0..row { @row_size(earlier) == other.row_size(earlier) }
-
     if ours.get(row) != theirs.get(row) { return row }
   }
 

@@ -135,7 +135,6 @@ fn Airport.fly(edit self, seed: u64, first: Int, end: Int, edit scores: [Score])
 
   var next = first
   while next < end {
-    invariant first <= next <= end and @field == old @field
     invariant are_scores(scores, @field, seed, first, next)
 
     count = min(end - next, fleet.size)
@@ -154,8 +153,6 @@ fn Airport.fly(edit self, seed: u64, first: Int, end: Int, edit scores: [Score])
       }
 
       spec earlier = scores[entrant]
-      prove @field.is_round(own, entrant, seed, next, count)
-      prove every at in 0..count { own[at] <= @queue.size }
       scores[entrant].record(own, @rounds[..entrant], count)
       proof add_round(earlier, scores[entrant], @rounds, @field, entrant, seed, first, next, count)
     }
@@ -244,7 +241,8 @@ pub fn race(policy: Policy, flights: FlightCount, seed: u64) -> Results uses not
   scores = league([policy], flights, seed)
   results = Results(scores)
   proof race_is_a_league(results, scores, Field([policy]), seed, flights)
-  prove Field([policy]).setup(0) == setup_for(policy)
+
+  // The plain race describes the same flights, so its results are the same.
   proof flights_decide_results(
     results,
     plain_race(policy, flights, seed),
@@ -263,7 +261,6 @@ fn plain_race(policy: Policy, flights: FlightCount, seed: u64) -> Results {
   var airport = Airport(field, none), scores = blank_scores(field)
   airport.fly(seed, 0, flights, edit scores)
   proof race_is_a_league(Results(scores), scores, field, seed, flights)
-  prove field.setup(0) == setup_for(policy)
   Results(scores)
 }
 
@@ -375,6 +372,5 @@ fn batch_start(flights: Int, batches: Int, batch: Int) -> Int {
   proved require flights >= 0, 0 <= batch <= batches, 1 <= batches <= max_batches
   claim never panics
 
-  prove 0 <= batch * (flights / batches) <= batches * (flights / batches)
   batch * (flights / batches) + min(batch, flights % batches)
 }

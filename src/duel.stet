@@ -61,7 +61,6 @@ pub fn Duel.new(ours: [TurnCount], theirs: [TurnCount]) -> Duel {
     invariant wins == done.count(each => each > 0) and losses == done.count(each => each < 0)
     invariant flight - wins - losses == done.count(each => each == 0)
     invariant total_lead == done.sum() and squared_leads == done.sum(each => each * each)
-    invariant -max_passengers * losses <= total_lead <= max_passengers * wins
     invariant 0 <= squared_leads <= max_passengers * max_passengers * flight
 
     lead = theirs[flight] - turns

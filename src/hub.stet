@@ -125,6 +125,8 @@ pub fn Hub.fly(edit self, seed: u64, first_flight: Int, edit rounds: [Round]) ->
   fill_round(edit rounds[@policy_sides.size], shuffled)
   for entrant, side in @policy_sides {
     invariant @lounge.rank_of == old @lounge.rank_of
+
+    // The shuffled queue's round is filled, and so are the earlier policies'.
     invariant @field.is_round(
       rounds[@policy_sides.size],
       @policy_sides.size,

@@ -56,6 +56,7 @@ pub fn Score.record(edit self, own: Round, earlier: [Round], count: Size) {
   }
 
   for rival, theirs in earlier {
+    // Just the duels before this one have had the round added.
     invariant every later in rival..earlier.size { @duels[later] == (old @duels)[later] }
     invariant every done in 0..rival {
       @duels[done].has_added((old @duels)[done], leads_of(own[..count], earlier[done][..count]))

@@ -72,11 +72,7 @@ pub fn Times.total_turns(self) -> i128 {
   claim result == @total_below(@flights_taking.size)
 
   var total: i128 = 0
-  for turns, flights in @flights_taking {
-    invariant total == @total_below(turns)
-
-    total += i128(turns) * flights
-  }
+  for turns, flights in @flights_taking { total += i128(turns) * flights }
 
   total
 }

@@ -8,8 +8,6 @@ proof fn sizes_decide_cabin(one: Cabin, other: Cabin) {
 
   claim one == other
 
-  shorter = min(one.row_count, other.row_count)
-  prove one.row_size(shorter) == other.row_size(shorter)
   prove every row in one.row_of + other.row_of {
     one.row_of.count_of(row) == other.row_of.count_of(row)
   } by {

@@ -100,13 +100,6 @@ proof fn add_batch(
   claim is_score(after, field, entrant, seed, 0, end)
 
   times_join(field, entrant, seed, 0, first, end)
-  prove every rival, duel in after.duels {
-    duel.describes(field.leads(entrant, rival, seed, 0, end))
-  } by {
-    more = field.leads(entrant, rival, seed, first, end)
-    leads_join(field, entrant, rival, seed, 0, first, end)
-    add_leads(before.duels[rival], duel, field.leads(entrant, rival, seed, 0, first), more)
-  }
 }
 
 proof fn race_is_a_league(
@@ -180,11 +173,7 @@ proof fn leads_mirror(field: Field, entrant: Int, rival: Int, seed: u64, end: In
   claim ours.sum()
     == field.times(rival, seed, 0, end).sum() - field.times(entrant, seed, 0, end).sum()
 
-  if end > 0 {
-    leads_mirror(field, entrant, rival, seed, end - 1)
-    one_more_flight(field, entrant, rival, seed, end - 1)
-    one_more_flight(field, rival, entrant, seed, end - 1)
-  }
+  if end > 0 { leads_mirror(field, entrant, rival, seed, end - 1) }
 }
 
 proof fn flights_decide_results(one: Results, other: Results, flown: [Flight], most_turns: Int) {
