@@ -2,6 +2,7 @@
 
 Think you could board an airliner better? Put its seats into boarding groups, and race your policy
 against a completely shuffled queue over a million flights. You get averages, spreads and win counts.
+A league ranks it against other policies too.
 
 Passengers take up no aisle length, walk instantly and need one turn to stow a bag, which blocks
 anyone behind them who is bound for the same row or beyond. So a queue takes as many turns as its
@@ -49,21 +50,54 @@ To start from a built-in policy, save its map, edit it, and race the file (or `-
     tmp/boarding show outside-in > tmp/mine.txt
     tmp/boarding race tmp/mine.txt
 
+## Running a league
+
+`league` takes 2 to 16 policies and `race`'s options, and the shuffled queue always enters too.
+
+    tmp/boarding league steffen reverse-pyramid --seed 2027
+
+After its heading, that prints:
+
+    Place  entrant          groups  average  std dev  best  median  95% within  worst
+        1  reverse-pyramid       6    11.50     0.89     9      11          13     18
+        2  steffen             102    12.00     0.00    12      12          12     12
+        3  shuffled queue        1    20.60     1.98    14      20          24     32
+
+    Head to head     against              wins     ties   losses
+    reverse-pyramid  steffen           539,345  340,908  119,747
+    reverse-pyramid  shuffled queue    999,998        1        1
+    steffen          shuffled queue  1,000,000        0        0
+
+    Winner: reverse-pyramid
+    A perfect policy would board this cabin in 6 turns.
+
+The standings go by exact total turns. Entrants share each flight's luck, so two copies of a map
+always tie. There's a winner only if its lead in turns over every rival is more than luck could
+explain. `free-for-all` draws its own shuffle, as in a race, so it needn't tie with the shuffled
+queue.
+
+Everyone boards one cabin. With only built-in policies, `--rows` and `--seats` give it. Otherwise
+it's the first seat map, and every other map needs as many rows, and as many passengers in each.
+Built-in policies are fitted to that first map a row at a time, and its empty seats stay empty. So if
+your maps leave different seats empty, which comes first can change how a built-in policy does.
+
 ## Limits
 
 A cabin holds at most 1,000,000 passengers, and empty seats don't count. A seat map has at most
-32,000,000 bytes, counting everything. Anything larger is refused with exit code 2. The number of
-flights has no limit.
+32,000,000 bytes, counting everything. Anything larger is refused with exit code 2. In a league, these
+apply to each map alone. The number of flights has no limit.
 
-A cabin of a million passengers can take about 1 GB, and four cores board only 20 to 35 of its
-flights a second, so give it a small `--flights`.
+A cabin of a million passengers takes about 250 MB on four cores, which board only 10 to 40 of its
+flights a second, so give it a small `--flights`. A league of 16 in that cabin takes about 1.5 GB,
+and boards 2 to 5 flights a second.
 
 ## Speed
 
 On four cores with AVX-512, a million flights of 102 passengers take about 0.03 seconds, and a
 million of 550 about 0.3, in under 3 MB. With only AVX2 they take two to four times as long, and
 without it ten to fifteen. test/evening.sh is the load that it's tuned on, which takes about 3
-seconds.
+seconds. A league boards each shuffled queue only once, so one of all six built-in policies takes
+about half as long as their six races.
 
 A cabin of up to 1,024 passengers, in up to 255 occupied rows, boards a *fleet* of 64 flights at a
 time, one in each lane of a vector (src/hub.stet).
@@ -99,6 +133,19 @@ tie a contest's results to that.
 - A contest ends, and doesn't panic, as long as it fits in memory.
 - The best, median, "95% within" and worst times are right for those counts.
 
+A race is a league of one policy, and the claims on `league` and the lemmas after it add these:
+
+- On every flight, each policy and the shuffled queue take the turns that they do in that policy's
+  own race, whoever else enters, and in whatever order.
+- Each pair's wins, ties and losses count every flight once, by who took fewer turns. Its leads and
+  their squares are added exactly, and so are each entrant's turns.
+- Nobody is clearly ahead of a rival whose total is as good, and "clearly ahead" is the rule in
+  NOTES.md, for any number of flights.
+- Flying a league ends, and doesn't panic, as long as it fits in memory. That its policies share one
+  cabin is checked on every call.
+- Given the totals, the standings list everyone once, fewest turns first. Equal totals share a place
+  and keep their order.
+
 The compiler also checks that shuffling, scoring and recording a flight allocate no memory, and that
 a contest reads no clock or other outside state. Memory is allocated for each batch of flights, and
 it's proved that there are at most 64 batches, however many flights you ask for.
@@ -107,12 +154,14 @@ A fleet lines up rows and not passengers, so the proof is that each of its fligh
 order, of the queue above. A policy that leaves nothing to chance isn't lined up at all, and there
 the proof is that any of its queues would take the time that's recorded.
 
-Those proofs start at a `Policy`, once it has been read, and stop at the counts and those four
-times. These are proved about what comes before:
+Those proofs start at a `Policy`, once it has been read, and stop at the counts, those four times
+and the standings. These are proved about what comes before:
 
 - No policy ever holds more than 1,000,000 passengers, even while its map is being read.
 - A built-in policy's shape is accepted exactly if its rows times its seats are at most that.
 - Every read of a file or standard input has a limit of 32,000,000 bytes.
+- Comparing two cabins finds their first row that differs, and finds none only if they're the same.
+  A fitted policy has its map's cabin.
 - The quotation of a bad word is at most 165 characters, all of them printable ASCII.
 
 The proofs are about the source code, so they rely on the compiler, on the libraries doing what they
@@ -124,7 +173,10 @@ its slow searches. Proving everything afresh takes about three minutes.
 
 ## What's only tested
 
-- Reading the command line and seat maps, and the built-in policies.
+- Reading the command line and seat maps, and the built-in policies, including the groups that they
+  get when they're fitted to a map.
+- Which refusal a league gives, how its verdict picks a winner or a rival from the pairs, and that
+  its report puts each number beside the right name.
 - That a map right at a limit is raced and one just over it is refused, that the longest maps from
   `show` can be raced, and what each refusal says, including which bytes it quotes. A refusal's
   memory was only measured by hand, and was under 70 MB.
@@ -140,4 +192,4 @@ its slow searches. Proving everything afresh takes about three minutes.
   with a build that has no AVX-512, and with one that has no vectors. It can't run code that this
   machine lacks the instructions for, such as arm64's.
 - That a million flights take seconds at most, and that a fleet boards ordinary flights itself,
-  and doesn't leave them to the plain path.
+  and doesn't leave them to the plain path. A league's time against its races' was measured by hand.
