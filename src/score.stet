@@ -46,15 +46,7 @@ pub fn Score.record(edit self, own: Round, earlier: [Round], count: Size) {
   claim @times.flights_taking.size == old @times.flights_taking.size
   claim @has_recorded(old self, own, earlier, count)
 
-  for at, taken in own[..count] {
-    invariant @times.flights_taking.sum() == (old @times).flights_taking.sum() + at
-    invariant every turns: Int {
-      @times.taking(turns) == (old @times).taking(turns) + own[..at].count(each => each == turns)
-    }
-
-    @times.record(taken)
-  }
-
+  @times.record_all(own[..count])
   for rival, theirs in earlier {
     // Just the duels before this one have had the round added.
     invariant every later in rival..earlier.size { @duels[later] == (old @duels)[later] }

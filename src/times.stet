@@ -1,5 +1,6 @@
 // The boarding times of many flights. They're kept as exact counts, so that parts of a contest can
 // be added together in any order, and nothing is rounded until it's reported.
+import ./duel { TurnCount }
 
 // `flights_taking[t]` is the number of flights that boarded in t turns.
 pub type Times { pub readonly flights_taking: List<Int> }
@@ -19,15 +20,41 @@ pub fn Times.new(max_turns: Size) -> Times {
   Times { flights_taking: List.filled(max_turns + 1, 0) }
 }
 
-pub fn Times.record(edit self, turns: Size) {
-  proved require turns < @flights_taking.size, @flights_taking.sum() < Int.max_value()
+pub fn Times.record(edit self, turns: Size, flights: Size = 1) {
+  proved require turns < @flights_taking.size, @flights_taking.sum() + flights <= Int.max_value()
   claim @flights_taking.size == old @flights_taking.size
-  claim @flights_taking.sum() == (old @flights_taking).sum() + 1
+  claim @flights_taking.sum() == (old @flights_taking).sum() + flights
   claim every other: Int {
-    @taking(other) == (old self).taking(other) + Int(other == turns)
+    @taking(other) == (old self).taking(other) + if other == turns { flights } else { 0 }
   }
 
-  @flights_taking[turns] += 1
+  @flights_taking[turns] += flights
+}
+
+pub fn Times.record_all(edit self, flown: [TurnCount]) {
+  proved require every turns in flown { turns < @flights_taking.size }
+  proved require @flights_taking.sum() + flown.size <= Int.max_value()
+  claim @flights_taking.size == old @flights_taking.size
+  claim @flights_taking.sum() == (old @flights_taking).sum() + flown.size
+  claim every turns: Int {
+    @taking(turns) == (old self).taking(turns) + flown.count(taken => taken == turns)
+  }
+
+  // Some policies always take the same time, and each addition to one count would wait for the
+  // last.
+  if flown.first() is some(first) and flown.all(taken => taken == first) {
+    @record(first, flown.size)
+    return
+  }
+
+  for at, taken in flown {
+    invariant @flights_taking.sum() == (old @flights_taking).sum() + at
+    invariant every turns: Int {
+      @taking(turns) == (old self).taking(turns) + flown[..at].count(each => each == turns)
+    }
+
+    @record(taken)
+  }
 }
 
 // The same counts in less memory, from the fastest flight's time to the slowest's. In a huge cabin,

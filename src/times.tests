@@ -59,3 +59,10 @@ test "the total is exact where an Int or a float wouldn't be" {
   times = Times { flights_taking: [0, 1, 0, 0, 1 << 62] }
   expect "{times.total_turns()}" == "18446744073709551617"
 }
+
+test "flights can be recorded together, whether or not they're all alike" (flights: List<Turns>) {
+  flown = each(flights, flights.map(_ => flights[0]))
+  var times = Times(30)
+  times.record_all(flown.map(turns => TurnCount(turns)))
+  expect times == times_of(flown)
+}
