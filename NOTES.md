@@ -1,7 +1,11 @@
 # Notes
 
 ## Open questions
-None.
+- `show --cabin` as its ticket words it would break rule 9 in two cases, and the rule wins in both.
+  Is that what you want?
+  - Padding and wider groups can take a fitted map over 32,000,000 bytes. That one is refused.
+  - A line break in MAP's name would end the `# Fitted to` comment, and the rest of the name would be
+    read as a row. Each CR or LF is shown as U+FFFD, as in a race's heading.
 
 ## Rules that must always hold
 1. Every queue holds each passenger exactly once.
@@ -25,6 +29,9 @@ None.
 13. Every pair in a league counts every flight once, as a win, a tie or a loss.
 14. A million flights of all six built-in policies take about as long as their six races together,
     or less.
+15. `show --cabin` gives each passenger the group that a league gives that seat when the map is its
+    first.
+16. `show --cabin` adds, drops and moves no row, seat or bar, and an empty seat stays empty.
 
 ## Other rules
 - A flight is won by the side that takes fewer turns. A race has a winner only if wins and losses
@@ -43,6 +50,7 @@ None.
 - A seat map doesn't state its size, since people write maps by hand. One that's cut short races as
   the smaller cabin, and the report's heading gives the counts.
 - A built-in policy's title comes before a file of the same name, which `./NAME` still reaches.
+  After `--cabin`, a name is always a file.
 - `--rows` and `--seats` are refused with a seat map, since the map is the cabin.
 - A built-in cabin has one aisle, with the extra seat of an odd row on its right.
 - The standard deviation divides by the number of flights. The median and "95% within" are the fewest
@@ -62,3 +70,10 @@ None.
   of policies, the first that's entered twice, the first bad map, `--rows` or `--seats`, and last for
   the first map whose cabin differs, with the first row that does.
 - A policy is entered twice only if it's typed the same, so `a.txt` can meet `./a.txt`.
+- `show --cabin` prints `# Fitted to MAP` between `show`'s two comments. MAP is `standard input`, or
+  the name byte for byte as typed, apart from line breaks. Then come the map's rows, with their seats
+  and bars one space apart, and an LF after each. Groups and periods are right-aligned to the largest
+  group printed, and bars aren't padded. The map's own groups, comments and blank lines are dropped.
+- `show --cabin` with several faults is refused for an option that can't be read first, then for an
+  unknown policy, `--rows` or `--seats`, a missing or bad map, and last for a fitted map of over
+  32,000,000 bytes, counting its comments.
