@@ -83,7 +83,7 @@ pub fn BuiltIn.fitted_to(self, map: Policy, position_of: [Position]) -> Policy {
 // Writes the policy as a file would have it, for the user to read or edit.
 pub fn BuiltIn.seat_map(self, shape: Shape) -> Text {
   rows = @groups_by_row(shape)
-  width = "{rows.flat_map(groups => groups).max() else panic("a shape has a seat")}".size
+  width = policy.seat_width(rows.flat_map(groups => groups))
   var text =
     "# {@title}: {@description}\n# The front row is first. The lowest group boards first.\n"
   for groups in rows {

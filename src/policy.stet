@@ -44,6 +44,7 @@ pub type MapError = bad_seat(line_number: Int, word: List<u8>) | no_passengers |
 
 const byte_order_mark: [u8] = [0xEF, 0xBB, 0xBF]
 const empty_seat: [u8] = ['.']
+const bar: [u8] = ['|']
 const line_ends = ascii_set("\r\n")
 
 // Reads a seat map. It takes bytes, so that a comment can be in any encoding.
@@ -80,6 +81,37 @@ pub fn positions(seat_map: [u8]) -> List<Position> {
   position_of
 }
 
+// Writes the rows of a seat map that `parse` has accepted, with other groups for its passengers.
+// Its seats and bars stay as they are, one space apart, and its comments and blank lines go.
+pub fn redraw(seat_map: [u8], group_of: [Group]) -> Text {
+  width = seat_width(group_of)
+  var text = "", passenger = 0
+  each_row(seat_map, (seats, _) => {
+    var is_first = true
+    each_mark(seats, mark => {
+      if not is_first { text.push(' ') }
+      is_first = false
+      if mark == bar {
+        text.push('|')
+      } else if mark == empty_seat {
+        text.add(".".pad_start(width))
+      } else {
+        text.add("{group_of[passenger]}".pad_start(width))
+        passenger += 1
+      }
+    })
+
+    text.push('\n')
+  })
+
+  text
+}
+
+// A written map's seats are all as wide as its largest group.
+pub fn seat_width(groups: [Group]) -> Size {
+  "{groups.max() else panic("a map has a passenger")}".size
+}
+
 // Visits each line that has a row, without its comment, and with its number.
 fn each_row<E>(seat_map: [u8], visit: fn([u8], Int) fails E) {
   var unread = seat_map.strip_prefix(byte_order_mark) else seat_map, line_number = 0
@@ -92,10 +124,18 @@ fn each_row<E>(seat_map: [u8], visit: fn([u8], Int) fails E) {
   }
 }
 
-fn each_seat<E>(seats: [u8], visit: fn([u8]) fails E) {
+// Visits a row's seats and bars, from left to right.
+fn each_mark<E>(seats: [u8], visit: fn([u8]) fails E) {
+  var is_first = true
   for block in seats.split('|') {
+    if not is_first { visit(bar) }
+    is_first = false
     for word in block.words() { visit(word) }
   }
+}
+
+fn each_seat<E>(seats: [u8], visit: fn([u8]) fails E) {
+  each_mark(seats, mark => if mark != bar { visit(mark) })
 }
 
 // Returns the first line, and what follows its ending. A list of all the lines could take many

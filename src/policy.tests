@@ -97,6 +97,38 @@ test "how a map is laid out never changes where people sit" (lines: List<Line>, 
   expect positions(write_map(lines, end)) == expected
 }
 
+test "a redrawn map keeps every bar, and pads only its seats" {
+  seat_map = concat([byte_order_mark, "|7||.|  # 1 | 2\r\n\u{c}\n ||\r007\t.\u{c}12345"])
+  expect redraw(seat_map, [10, 9, 0]) == "| 10 | |  . |\n| |\n 9  .  0\n"
+}
+
+test "however a map is laid out, redrawing it changes only its groups" (
+  lines: List<Line>,
+  end: LineEnd,
+  first_group: u8,
+) {
+  passengers = lines.sum(line => line.seats.count(seat => seat.group is not none))
+  if passengers == 0 { return }
+
+  groups = List.filled_by(passengers, passenger => Group(first_group + passenger))
+  width = "{groups[passengers - 1]}".size
+  var expected = "", next_group = Int(first_group)
+  for line in lines.filter(line => not line.seats.is_empty()) {
+    var cells = List<Text>()
+    for seat in line.seats {
+      cells.push((if seat.group is none { "." } else { "{next_group}" }).pad_start(width))
+      next_group += Int(seat.group is not none)
+      if seat.gap is :aisle | :wide_aisle { cells.push("|") }
+    }
+
+    expected.add("{cells.join(" ")}\n")
+  }
+
+  seat_map = write_map(lines, end)
+  expect redraw(seat_map, groups) == expected
+  expect parse(expected) == parse(seat_map).with_groups(groups)
+}
+
 test "however a map is laid out, a mistake is found on its line" (lines: List<Line>, end: LineEnd) {
   expect parse(concat([write_map(lines, end), "x"])) fails :bad_seat(line_number, "x")
     and line_number == lines.size + 1
