@@ -80,12 +80,15 @@ pub fn BuiltIn.fitted_to(self, map: Policy, position_of: [Position]) -> Policy {
   }))
 }
 
+fn BuiltIn.title_comment(self) -> Text { "# {@title}: {@description}\n" }
+
+const order_comment = "# The front row is first. The lowest group boards first.\n"
+
 // Writes the policy as a file would have it, for the user to read or edit.
 pub fn BuiltIn.seat_map(self, shape: Shape) -> Text {
   rows = @groups_by_row(shape)
   width = policy.seat_width(rows.flat_map(groups => groups))
-  var text =
-    "# {@title}: {@description}\n# The front row is first. The lowest group boards first.\n"
+  var text = @title_comment() + order_comment
   for groups in rows {
     var cells = groups.map(group => "{group}".pad_start(width))
     cells.insert(seats_on_left(shape.seats_per_row), "|")
@@ -93,6 +96,14 @@ pub fn BuiltIn.seat_map(self, shape: Shape) -> Text {
   }
 
   text
+}
+
+// Writes the policy on the cabin of a seat map, which `policy.parse` has read as `map`. The result
+// is bytes, since a file's name needn't be UTF-8.
+pub fn BuiltIn.fitted_map(self, map_name: [u8], seat_map: [u8], map: Policy) -> List<u8> {
+  heading = concat([@title_comment(), "# Fitted to ", map_name, "\n", order_comment])
+  fitted = @fitted_to(map, policy.positions(seat_map))
+  concat([heading, policy.redraw(seat_map, fitted.group_of)])
 }
 
 // Returns a line for each built-in policy, with its title and what it does.

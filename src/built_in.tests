@@ -72,6 +72,7 @@ test "a fitted seat has the group that's shown for it" (built_in: BuiltIn, rows:
   }
 
   expect fit(built_in, seat_map) == parse(fitted_map)
+  expect parse(built_in.fitted_map("mine", seat_map, parse(seat_map))) == parse(fitted_map)
 }
 
 test "a policy fits a map whose rows times seats are over a million" {

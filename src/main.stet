@@ -1,4 +1,4 @@
-// boarding race POLICY | league POLICY POLICY... | list | show NAME
+// boarding race POLICY | league POLICY POLICY... | list | show NAME [--cabin MAP]
 //
 // Reads the command line and the seat maps, and prints the results. No other module uses a port.
 import cli
@@ -35,12 +35,16 @@ data RaceOptions {
 }
 
 data ShowOptions {
-  rows: TypedCount?,   // rows in the cabin (17 by default)
-  seats: TypedCount?,  // seats in each row (6 by default)
+  rows: TypedCount?,       // rows in the cabin (17 by default)
+  seats: TypedCount?,      // seats in each row (6 by default)
+  cabin: cli.FileOrDash?,  // fit the policy to this seat map's cabin: a file, or - for stdin
 }
 
 Command is cli.Cli
-ShowOptions is cli.Cli { rows as "--rows N", seats as "--seats N" }
+
+ShowOptions is cli.Cli {
+  rows as "--rows N", seats as "--seats N", cabin as "--cabin MAP"
+}
 
 RaceOptions is cli.Cli {
   flights as "-n --flights N", seed as "--seed SEED", rows as "--rows N", seats as "--seats N"
@@ -58,6 +62,7 @@ const max_policies = 16
 const max_map_bytes = 32_000_000
 const map_limit: Text = "a seat map can have at most {max_map_bytes.with_commas()} bytes"
 const cabin_limit: Text = "a cabin can have at most {max_passengers.with_commas()} passengers"
+const no_such_policy = "no such file or built-in policy (see `boarding list`)"
 
 fn choose_shape(rows: TypedCount?, seats: TypedCount?) -> Shape {
   Shape.or_default(rows?.value, seats?.value) else fail Refusal { message: cabin_limit }
@@ -69,7 +74,7 @@ fn choose_policy(source: cli.FileOrDash, options: RaceOptions) -> Policy {
     return chosen.policy(choose_shape(options.rows, options.seats))
   }
 
-  from_file = parse_map(source, read_map(source))
+  from_file = parse_map(source, read_map(source, if_missing: no_such_policy))
   refuse_resizing(options)
   from_file
 }
@@ -80,10 +85,10 @@ fn refuse_resizing(options: RaceOptions) {
   }
 }
 
-fn read_map(source: cli.FileOrDash) -> List<u8> {
+fn read_map(source: cli.FileOrDash, if_missing: Str) -> List<u8> {
   io.reader_or_stdin(source.path()).read_all(max_map_bytes) catch e {
     message = match e.reason {
-      :missing => "{source.text()}: no such file or built-in policy (see `boarding list`)"
+      :missing => "{source.text()}: {if_missing}"
       :too_large => "{policy_name(source)}: {map_limit}"
       else => e.unquoted()
     }
@@ -134,7 +139,7 @@ fn choose_policies(sources: [cli.FileOrDash], options: RaceOptions) -> List<Poli
       continue
     }
 
-    seat_map = read_map(source)
+    seat_map = read_map(source, if_missing: no_such_policy)
     (name, from_file) = (policy_name(source), parse_map(source, seat_map))
     if first_map is none {
       first_map = FirstMap { name, policy: from_file, position_of: policy.positions(seat_map) }
@@ -177,18 +182,31 @@ fn league(sources: [cli.FileOrDash], options: RaceOptions) -> Text {
   league_report.render(sources.map(policy_name), policies, seed, scores)
 }
 
-fn show(name: Str, options: ShowOptions) -> Text {
+fn show(name: Str, options: ShowOptions) -> List<u8> {
   chosen = built_in.find(name)
     else fail Refusal { message: "{name}: no such built-in policy (see `boarding list`)" }
 
-  chosen.seat_map(choose_shape(options.rows, options.seats))
+  source = options.cabin
+    else return chosen.seat_map(choose_shape(options.rows, options.seats)).into_bytes()
+
+  if options.rows is not none or options.seats is not none {
+    fail Refusal { message: "--rows and --seats can't be used with --cabin" }
+  }
+
+  show_fitted(chosen, source)
 }
 
-fn run(command: Command) -> Text {
+fn show_fitted(chosen: BuiltIn, source: cli.FileOrDash) -> List<u8> {
+  seat_map = read_map(source, if_missing: "no such file")
+  name = system.raw_name_bytes(policy_name(source))
+  chosen.fitted_map(name, seat_map, parse_map(source, seat_map))
+}
+
+fn run(command: Command) -> List<u8> {
   match command {
-    :race(source, options) => race(source, options)
-    :league(sources, options) => league(sources, options)
-    :list => built_in.catalog()
+    :race(source, options) => race(source, options).into_bytes()
+    :league(sources, options) => league(sources, options).into_bytes()
+    :list => built_in.catalog().into_bytes()
     :show(name, options) => show(name, options)
   }
 }

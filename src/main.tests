@@ -460,3 +460,166 @@ test "the seed that's printed repeats the league" with scenarios {
     expect run_command("league zones.txt outside-in -n 50") != first
   })
 }
+
+test "a built-in policy is shown on a map's cabin" with scenarios {
+  seat_map = """
+    # first class, then an empty row
+      3 . | 3 3
+    . . . | . . .
+
+    . 2 2 | 2 2 2  # exit row
+    2 2 . | 2 2
+    1 1 1 | 1 . 1
+    1 1 1 | 1 1 1
+
+    """
+
+  expected = """
+    # reverse-pyramid: diagonal bands, from the rear windows to the front aisle
+    # Fitted to mine.txt
+    # The front row is first. The lowest group boards first.
+    4 . | 5 4
+    . . . | . . .
+    . 4 5 | 5 4 3
+    2 3 . | 3 2
+    1 2 3 | 3 . 1
+    1 2 3 | 3 2 1
+
+    """
+
+  with_tool(() => {
+    write_file("mine.txt", seat_map)
+    expect run_command("show reverse-pyramid --cabin mine.txt")
+      == CommandResult { stdout: expected }
+  })
+}
+
+test "a cabin from standard input keeps its two aisles, and its seats are padded" with scenarios {
+  seat_map = "1|1 .|1\r\n1 . | 1 1 1 | 1 1\r\n\t1 1 | . 1 1 | 1 ."
+  expected = """
+    # steffen: one by one from the back, in every other row, windows first
+    # Fitted to standard input
+    # The front row is first. The lowest group boards first.
+     4 | 12  . |  2
+     7  . | 23 29 21 | 13  5
+     3 11 |  . 25 17 |  9  .
+
+    """
+
+  with_tool(() => {
+    expect run_command("show steffen --cabin -", input: seat_map)
+      == CommandResult { stdout: expected }
+  })
+}
+
+test "only the groups that are printed set a fitted map's width" with scenarios {
+  expected = """
+    # steffen: one by one from the back, in every other row, windows first
+    # Fitted to maps/small.txt
+    # The front row is first. The lowest group boards first.
+    4 . . 2
+    |
+    3 . . 1
+
+    """
+
+  with_tool(() => {
+    write_file("maps/small.txt", "500 . . 500\n|\n500 . . 500\n")
+    expect run_command("show steffen --cabin maps/small.txt") == CommandResult { stdout: expected }
+  })
+}
+
+test "a cabin is a file, even if it has a built-in policy's title" with scenarios {
+  expected = """
+    # outside-in: window seats, then middle seats, then aisle seats
+    # Fitted to steffen
+    # The front row is first. The lowest group boards first.
+    1 2 3 2 | 1
+
+    """
+
+  with_tool(() => {
+    write_file("steffen", "7 7 7 7 | 7\n")
+    expect run_command("show outside-in --cabin steffen") == CommandResult { stdout: expected }
+    expect run_command("show steffen --cabin outside-in") == refused("outside-in: no such file")
+  })
+}
+
+test "a cabin that can't be used is refused in a race's words" with scenarios {
+  with_tool(() => {
+    expect run_command("show steffen --cabin -", input: "1 1\n1 x\n")
+      == bad_word("standard input", 2, `"x"`)
+    expect run_command("show steffen --cabin -", input: ". | .\n")
+      == refused("standard input: the seat map has no passengers")
+
+    write_file("maps/small.txt", "1")
+    source = each("maps", "zones.txt/below")
+    result = run_command("show steffen --cabin {source}")
+    expect result.exit_code == 2 and result == run_command("race {source}")
+  })
+}
+
+test "showing a policy on a cabin is refused for the first of its faults" with scenarios {
+  resized = "--rows and --seats can't be used with --cabin"
+  (arguments, message) = each(
+    ("stefan --cabin missing.txt --rows 0", "--rows: has to be at least 1 (see --help)"),
+    (
+      "mine.txt --cabin mine.txt --rows 2",
+      "mine.txt: no such built-in policy (see `boarding list`)",
+    ),
+    ("steffen --cabin missing.txt --seats 4", resized),
+    ("steffen --cabin - --rows 166667", resized),
+  )
+  with_tool(() => {
+    write_file("mine.txt", "2 2\n1 1\n")
+    expect run_command("show {arguments}") == refused(message)
+  })
+}
+
+test "only show takes a cabin" with scenarios {
+  with_tool(() => {
+    expect run_command("show --help").stdout.contains("--cabin MAP")
+    expect run_command("{each("race steffen", "league steffen outside-in")} --cabin zones.txt")
+      == refused("unknown option --cabin (see --help)")
+  })
+}
+
+type Mark = taken | empty | bar
+type Marks = List<Mark> where 1 <= it.size <= 12
+type MarkedRows = List<Marks> where it.size <= 9
+
+fn read_marks(line: Str) -> List<Mark> {
+  line.words().map(word => match word {
+    "|" => Mark.bar
+    "." => Mark.empty
+    else => Mark.taken
+  })
+}
+
+test "a fitted map keeps its cabin, and always ties with its policy in a league" (
+  chosen: BuiltIn,
+  rows: MarkedRows,
+) with scenarios {
+  if not rows.any(marks => marks.has(:taken)) { return }
+
+  lines = rows.map(
+    marks => marks
+      .map(mark => match mark {
+        :taken => "0 "
+        :empty => ". "
+        :bar => "|"
+      })
+      .join("")
+  )
+
+  with_tool(() => {
+    write_file("mine", lines.join("\n"))
+    shown = run_command("show {chosen.title} --cabin mine").stdout
+    expect shown.lines()[3..].map(read_marks) == rows
+
+    write_file("shown", shown)
+    report = run_command("league mine shown {chosen.title} -n 20 --seed 1").stdout
+    expect report.lines()
+      .any(line => line.words().list() == ["shown", chosen.title, "0", "20", "0"])
+  })
+}
