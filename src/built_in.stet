@@ -101,9 +101,22 @@ pub fn BuiltIn.seat_map(self, shape: Shape) -> Text {
 // Writes the policy on the cabin of a seat map, which `policy.parse` has read as `map`. The result
 // is bytes, since a file's name needn't be UTF-8.
 pub fn BuiltIn.fitted_map(self, map_name: [u8], seat_map: [u8], map: Policy) -> List<u8> {
-  heading = concat([@title_comment(), "# Fitted to ", map_name, "\n", order_comment])
+  heading = concat([@title_comment(), "# Fitted to ", on_one_line(map_name), "\n", order_comment])
   fitted = @fitted_to(map, policy.positions(seat_map))
   concat([heading, policy.redraw(seat_map, fitted.group_of)])
+}
+
+// A line break would end a comment, and what follows it would be read as a row.
+fn on_one_line(name: [u8]) -> List<u8> {
+  claim not result.has('\n') and not result.has('\r')
+  claim if not name.has('\n') and not name.has('\r') { result == name }
+
+  var line = List<u8>()
+  for byte in name {
+    if byte is '\n' | '\r' { line.extend("\u{fffd}") } else { line.push(byte) }
+  }
+
+  line
 }
 
 // Returns a line for each built-in policy, with its title and what it does.

@@ -79,3 +79,8 @@ test "a policy fits a map whose rows times seats are over a million" {
   seat_map = "1 {". ".repeat(1998)}1\n{".\n".repeat(1999)}"
   expect fit(:steffen, seat_map).group_of == [4000, 3000]
 }
+
+test "no name changes how a fitted map reads" (start: List<u8>, end: List<u8>) {
+  name = concat([start, each("", "\n", "\r", "\r\n"), "7 7 7", end])
+  expect parse(BuiltIn.outside_in.fitted_map(name, "0 0", parse("0 0"))) == Policy([[1, 1]])
+}

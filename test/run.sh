@@ -30,6 +30,16 @@ mkdir folder
 expect_exit 2 "$PROGRAM" race folder
 expect_text err "folder: it's a folder"
 
+# A cabin's name is printed byte for byte, apart from its line breaks, which would add rows.
+name=$(printf 'caf\351\t1\n2\r3')
+cp zones.txt "$name"
+expect_exit 0 "$PROGRAM" show outside-in --cabin "$name"
+printf '# Fitted to caf\351\t1\357\277\2752\357\277\2753\n' > expected
+head -n 2 out | tail -n 1 | cmp - expected
+mv out fitted.txt
+expect_exit 0 "$PROGRAM" race fitted.txt -n 1
+expect_text out '8 passengers in 2 rows'
+
 if [ -c /dev/full ]; then
   expect_exit 3 sh -c '"$PROGRAM" race zones.txt -n 1 > /dev/full'
   expect_text err 'the output is incomplete'
