@@ -100,10 +100,18 @@ pub fn BuiltIn.seat_map(self, shape: Shape) -> Text {
 
 // Writes the policy on the cabin of a seat map, which `policy.parse` has read as `map`. The result
 // is bytes, since a file's name needn't be UTF-8.
-pub fn BuiltIn.fitted_map(self, map_name: [u8], seat_map: [u8], map: Policy) -> List<u8> {
+pub fn BuiltIn.fitted_map(
+  self,
+  map_name: [u8],
+  seat_map: [u8],
+  map: Policy,
+  max_bytes: Size,
+) -> List<u8> {
+  claim if succeeds { result.size <= max_bytes }
+
   heading = concat([@title_comment(), "# Fitted to ", on_one_line(map_name), "\n", order_comment])
   fitted = @fitted_to(map, policy.positions(seat_map))
-  concat([heading, policy.redraw(seat_map, fitted.group_of)])
+  concat([heading, policy.redraw(seat_map, fitted.group_of, max_bytes - heading.size)])
 }
 
 // A line break would end a comment, and what follows it would be read as a row.

@@ -47,6 +47,15 @@ fn fit(built_in: BuiltIn, seat_map: Str) -> Policy {
   built_in.fitted_to(parse(seat_map), positions(seat_map))
 }
 
+fn show_fitted(
+  built_in: BuiltIn,
+  name: [u8],
+  seat_map: Str,
+  max_bytes: Size = 32_000_000,
+) -> List<u8> {
+  built_in.fitted_map(name, seat_map, parse(seat_map), max_bytes)
+}
+
 test "empty rows and seats count in fitting a policy to a map, and bars don't" {
   expect fit(:outside_in, "7 | . 7 7 7 7\n. 7 7 |\n") == Policy([[1, 3, 3, 2, 1], [2, 1]])
   expect fit(:back_to_front, "7\n. .\n\n7 7\n|\n") == Policy([[4], [], [2, 2], []])
@@ -72,7 +81,7 @@ test "a fitted seat has the group that's shown for it" (built_in: BuiltIn, rows:
   }
 
   expect fit(built_in, seat_map) == parse(fitted_map)
-  expect parse(built_in.fitted_map("mine", seat_map, parse(seat_map))) == parse(fitted_map)
+  expect parse(show_fitted(built_in, "mine", seat_map)) == parse(fitted_map)
 }
 
 test "a policy fits a map whose rows times seats are over a million" {
@@ -82,5 +91,11 @@ test "a policy fits a map whose rows times seats are over a million" {
 
 test "no name changes how a fitted map reads" (start: List<u8>, end: List<u8>) {
   name = concat([start, each("", "\n", "\r", "\r\n"), "7 7 7", end])
-  expect parse(BuiltIn.outside_in.fitted_map(name, "0 0", parse("0 0"))) == Policy([[1, 1]])
+  expect parse(show_fitted(:outside_in, name, "0 0")) == Policy([[1, 1]])
+}
+
+test "a fitted map's comments count toward its limit" (built_in: BuiltIn, name: List<u8>) {
+  whole = show_fitted(built_in, name, "0|.\n0")
+  expect show_fitted(built_in, name, "0|.\n0", whole.size) == whole
+  expect show_fitted(built_in, name, "0|.\n0", each(0, whole.size - 1)) fails policy.TooLong {}
 }

@@ -197,9 +197,17 @@ fn show(name: Str, options: ShowOptions) -> List<u8> {
 }
 
 fn show_fitted(chosen: BuiltIn, source: cli.FileOrDash) -> List<u8> {
+  // It's never too long to race, though padding can make it far longer than the map that's read.
+  claim if succeeds { result.size <= 32_000_000 }
+
   seat_map = read_map(source, if_missing: "no such file")
   name = system.raw_name_bytes(policy_name(source))
-  chosen.fitted_map(name, seat_map, parse_map(source, seat_map))
+  map = parse_map(source, seat_map)
+  chosen.fitted_map(name, seat_map, map, max_map_bytes) catch policy.TooLong(_) {
+    fail Refusal {
+      message: "{policy_name(source)}: {map_limit}, and the fitted one would have more",
+    }
+  }
 }
 
 fn run(command: Command) -> List<u8> {

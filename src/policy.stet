@@ -81,9 +81,13 @@ pub fn positions(seat_map: [u8]) -> List<Position> {
   position_of
 }
 
+pub type TooLong {}
+
 // Writes the rows of a seat map that `parse` has accepted, with other groups for its passengers.
 // Its seats and bars stay as they are, one space apart, and its comments and blank lines go.
-pub fn redraw(seat_map: [u8], group_of: [Group]) -> Text {
+pub fn redraw(seat_map: [u8], group_of: [Group], max_bytes: Int) -> Text {
+  claim if succeeds { result.size <= max_bytes }
+
   width = seat_width(group_of)
   var text = "", passenger = 0
   each_row(seat_map, (seats, _) => {
@@ -99,11 +103,15 @@ pub fn redraw(seat_map: [u8], group_of: [Group]) -> Text {
         text.add("{group_of[passenger]}".pad_start(width))
         passenger += 1
       }
+
+      // Give up at once, since even one row can come to many times the limit.
+      if text.size > max_bytes { fail TooLong {} }
     })
 
     text.push('\n')
   })
 
+  if text.size > max_bytes { fail TooLong {} }
   text
 }
 

@@ -99,7 +99,7 @@ test "how a map is laid out never changes where people sit" (lines: List<Line>, 
 
 test "a redrawn map keeps every bar, and pads only its seats" {
   seat_map = concat([byte_order_mark, "|7||.|  # 1 | 2\r\n\u{c}\n ||\r007\t.\u{c}12345"])
-  expect redraw(seat_map, [10, 9, 0]) == "| 10 | |  . |\n| |\n 9  .  0\n"
+  expect redraw(seat_map, [10, 9, 0], max_bytes: 100) == "| 10 | |  . |\n| |\n 9  .  0\n"
 }
 
 test "however a map is laid out, redrawing it changes only its groups" (
@@ -125,7 +125,8 @@ test "however a map is laid out, redrawing it changes only its groups" (
   }
 
   seat_map = write_map(lines, end)
-  expect redraw(seat_map, groups) == expected
+  expect redraw(seat_map, groups, max_bytes: expected.size) == expected
+  expect redraw(seat_map, groups, max_bytes: expected.size - 1) fails TooLong {}
   expect parse(expected) == parse(seat_map).with_groups(groups)
 }
 

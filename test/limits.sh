@@ -40,6 +40,7 @@ expect_report 819373996 full.txt
 { cat full.txt; echo 3; } > over.txt
 expect_refusal "over.txt: $too_many" race over.txt -n 1
 expect_refusal "over.txt: $too_many" league full.txt over.txt -n 1
+expect_refusal "over.txt: $too_many" show steffen --cabin over.txt
 repeat '1 ' 1000001 | tr -d '\n' | expect_refusal "standard input: $too_many" race - -n 1
 
 # A bad word is reported first, however far past the last passenger that fits.
@@ -53,6 +54,10 @@ for shape in 1000000x1 1x1000000; do
   "$PROGRAM" race steffen "$@" -n 1 --seed 1 | tail -n +2 > direct
   "$PROGRAM" show steffen "$@" | "$PROGRAM" race - -n 1 --seed 1 > piped
   tail -n +2 piped | cmp - direct
+
+  # Fitting a policy to its own map only adds a comment.
+  "$PROGRAM" show steffen "$@" > own.txt
+  "$PROGRAM" show steffen --cabin own.txt | sed 2d | cmp - own.txt
 done
 
 too_long='a seat map can have at most 32,000,000 bytes'
@@ -65,6 +70,7 @@ expect_report 1876332556 - < longest.txt
 echo >> longest.txt
 expect_refusal "longest.txt: $too_long" race longest.txt -n 1
 expect_refusal "longest.txt: $too_long" league full.txt longest.txt -n 1
+expect_refusal "longest.txt: $too_long" show steffen --cabin longest.txt
 expect_refusal "standard input: $too_long" race - -n 1 < longest.txt
 
 # Too many bytes is reported before a bad word or too many passengers.
@@ -79,3 +85,18 @@ cat over.txt longest.txt | expect_refusal "standard input: $too_long" race - -n 
 zeros=$(repeat '\x00' 40 | tr -d '\n')
 head -c 32000000 /dev/zero > zeros
 expect_refusal "zeros: line 1: expected a group number such as 3, but found \"$zeros\"..." race zeros
+
+# A fitted map is printed only if it's short enough to race. These bars double in length, and with
+# the comments they come to just the limit, until the name is a byte longer.
+fitted_too_long="$too_long, and the fitted one would have more"
+{ echo 1; repeat '|' 15999933 | tr -d '\n'; } > aisle
+"$PROGRAM" show free-for-all --cabin aisle > fitted.txt
+[ "$(wc -c < fitted.txt)" -eq 32000000 ] || fail "the fitted map has $(wc -c < fitted.txt) bytes"
+"$PROGRAM" race fitted.txt -n 1 | grep -qx '1 passenger in 2 rows, called in 1 group'
+mv aisle aisles
+expect_refusal "aisles: $fitted_too_long" show free-for-all --cabin aisles
+
+# With 8,000,000 rows, and as many seats in the first, every seat would take 14 columns.
+{ repeat '.|' 3999999 | tr -d '\n'; printf '1|'; repeat '.|' 4000000 | tr -d '\n'; echo; } > wide
+repeat . 7999999 >> wide
+expect_refusal "wide: $fitted_too_long" show steffen --cabin wide
