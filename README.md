@@ -81,11 +81,34 @@ it's the first seat map, and every other map needs as many rows, and as many pas
 Built-in policies are fitted to that first map a row at a time, and its empty seats stay empty. So if
 your maps leave different seats empty, which comes first can change how a built-in policy does.
 
+## Showing a built-in policy on your cabin
+
+If a built-in policy beats your map, start your next try from it. `show NAME --cabin MAP` prints it
+with the groups that it gets in a league whose first map is MAP.
+
+    tmp/boarding show reverse-pyramid --cabin tmp/mine.txt > tmp/next.txt
+
+For the three-row map under "Writing a policy", that saves:
+
+    # reverse-pyramid: diagonal bands, from the rear windows to the front aisle
+    # Fitted to tmp/mine.txt
+    # The front row is first. The lowest group boards first.
+    3 4 | 4 3
+    2 3 4 | 4 3 2
+    1 2 3 | 3 . 1
+
+Your rows, seats, bars and empty seats stay where they are, and your groups, comments and spacing are
+dropped. Bars don't affect the fitting, which takes each row's aisle to be in its middle. MAP is `-`
+for standard input, and otherwise always a file, even if it has a built-in policy's title. `--rows`
+and `--seats` can't be used with it. Save the result under a new name, since the shell would empty
+MAP before it's read.
+
 ## Limits
 
 A cabin holds at most 1,000,000 passengers, and empty seats don't count. A seat map has at most
 32,000,000 bytes, counting everything. Anything larger is refused with exit code 2. In a league, these
-apply to each map alone. The number of flights has no limit.
+apply to each map alone. `show --cabin` also refuses to print a map of more bytes than that, since it
+couldn't be raced. The number of flights has no limit.
 
 A cabin of a million passengers takes about 250 MB on four cores, which board only 10 to 40 of its
 flights a second, so give it a small `--flights`. A league of 16 in that cabin takes about 1.5 GB,
@@ -164,6 +187,9 @@ and the standings. These are proved about what comes before:
   A fitted policy has its map's cabin.
 - The quotation of a bad word is at most 165 characters, all of them printable ASCII.
 
+For `show --cabin`, it's proved that no line break is left in the name that goes in its comment. That
+the fitted map has at most 32,000,000 bytes is checked on every call.
+
 The proofs are about the source code, so they rely on the compiler, on the libraries doing what they
 say, and on parallel work giving a plain loop's result. Outside a contest, indexes and sums that the
 compiler can't prove safe are checked at run time.
@@ -175,11 +201,14 @@ its slow searches. Proving everything afresh takes about three minutes.
 
 - Reading the command line and seat maps, and the built-in policies, including the groups that they
   get when they're fitted to a map.
+- That `show --cabin` prints the groups that a league gives, keeps every row, seat, bar and empty
+  seat, and prints a map that can be raced, and which refusal it gives. It was measured by hand on
+  the largest maps, where it took about a second and 100 MB at most.
 - Which refusal a league gives, how its verdict picks a winner or a rival from the pairs, and that
   its report puts each number beside the right name.
 - That a map right at a limit is raced and one just over it is refused, that the longest maps from
   `show` can be raced, and what each refusal says, including which bytes it quotes. A refusal's
-  memory was only measured by hand, and was under 70 MB.
+  memory was only measured by hand, and was under 70 MB for a map that's over a limit as it's read.
 - The average, the standard deviation, the perfect policy's time, the verdict, the chart, the report
   and the exit codes.
 - That src/aisle.stet means what the spec does. Each way of timing, and whole contests, are compared

@@ -20,6 +20,7 @@ import ./typed_count { TypedCount }
 //
 // In a league, the policies and the shuffled queue board one cabin on the same flights. The first
 // seat map is the cabin: other maps have to match its rows, and built-in policies are fitted to it.
+// To see a built-in policy fitted to your own map, use `show NAME --cabin MAP`.
 type Command =
   | race(policy: cli.FileOrDash, RaceOptions)  // race a built-in policy, a file, or - for stdin
   // rank 2 to 16 policies, and compare each pair
@@ -37,7 +38,7 @@ data RaceOptions {
 data ShowOptions {
   rows: TypedCount?,       // rows in the cabin (17 by default)
   seats: TypedCount?,      // seats in each row (6 by default)
-  cabin: cli.FileOrDash?,  // fit the policy to this seat map's cabin: a file, or - for stdin
+  cabin: cli.FileOrDash?,  // fit it to this seat map, as a league does
 }
 
 Command is cli.Cli

@@ -578,7 +578,7 @@ test "showing a policy on a cabin is refused for the first of its faults" with s
 
 test "only show takes a cabin" with scenarios {
   with_tool(() => {
-    expect run_command("show --help").stdout.contains("--cabin MAP")
+    expect run_command(each("--help", "show --help")).stdout.contains("--cabin MAP")
     expect run_command("{each("race steffen", "league steffen outside-in")} --cabin zones.txt")
       == refused("unknown option --cabin (see --help)")
   })
