@@ -140,9 +140,11 @@ the very rare case that one of its random numbers has to be drawn again.
 
 ## What's proved
 
-These hold for every policy, seed and number of flights, on the plain path and in a fleet alike.
-src/flights.stet says what each flight should come to, and the claims on `race` in src/contest.stet
-tie a contest's results to that.
+The proofs cover the contest itself, from the groups that were read to the counts, times and
+standings. Reading the right groups from your map, fitting a built-in policy, choosing the winner
+and printing the report are only tested, as the next section says.
+
+In a race, for every policy, seed and number of flights, and on the plain path and in a fleet alike:
 
 - Each side's time in a flight is what the turn-by-turn simulation in src/aisle.stet gives for its
   queue. That's also the length of the queue's longest chain of blockers.
@@ -152,50 +154,54 @@ tie a contest's results to that.
   shuffle of the whole cabin, which your groups can't affect.
 - The wins, ties and losses, and each side's number of flights for each time, count every flight
   once.
-- The results are the same as those of boarding one flight at a time on one core.
-- A contest ends, and doesn't panic, as long as it fits in memory.
 - The best, median, "95% within" and worst times are right for those counts.
+- The results are the same as those of boarding one flight at a time on one core.
 
-A race is a league of one policy, and the claims on `league` and the lemmas after it add these:
+In a league:
 
 - On every flight, each policy and the shuffled queue take the turns that they do in that policy's
   own race, whoever else enters, and in whatever order.
-- Each pair's wins, ties and losses count every flight once, by who took fewer turns. Its leads and
-  their squares are added exactly, and so are each entrant's turns.
-- Nobody is clearly ahead of a rival whose total is as good, and "clearly ahead" is the rule in
-  NOTES.md, for any number of flights.
-- Flying a league ends, and doesn't panic, as long as it fits in memory. That its policies share one
-  cabin is checked on every call.
+- Each pair's wins, ties and losses count every flight once, by who took fewer turns. Each entrant's
+  total turns are exact, and so are the sums that measure its lead over a rival.
+- An entrant counts as clearly ahead of a rival just when the rule in NOTES.md says so, and never if
+  the rival's total is as good.
 - Given the totals, the standings list everyone once, fewest turns first. Equal totals share a place
   and keep their order.
 
-The compiler also checks that shuffling, scoring and recording a flight allocate no memory, and that
-a contest reads no clock or other outside state. Memory is allocated for each batch of flights, and
-it's proved that there are at most 64 batches, however many flights you ask for.
+In both:
 
-A fleet lines up rows and not passengers, so the proof is that each of its flights has the rows, in
-order, of the queue above. A policy that leaves nothing to chance isn't lined up at all, and there
-the proof is that any of its queues would take the time that's recorded.
+- Flying the flights always ends, and doesn't crash, as long as it fits in memory.
+- It reads no clock or other outside state, so the same policies, seed and number of flights give
+  the same counts.
+- Shuffling, scoring and recording a flight allocate no memory. Memory is allocated for each batch
+  of flights, and there are at most 64 batches, however many flights you ask for.
 
-Those proofs start at a `Policy`, once it has been read, and stop at the counts, those four times
-and the standings. These are proved about what comes before:
+About cabins and maps:
 
 - No policy ever holds more than 1,000,000 passengers, even while its map is being read.
-- A built-in policy's shape is accepted exactly if its rows times its seats are at most that.
+- `--rows` and `--seats` make too large a cabin exactly if they multiply to more than that.
 - Every read of a file or standard input has a limit of 32,000,000 bytes.
-- Comparing two cabins finds their first row that differs, and finds none only if they're the same.
-  A fitted policy has its map's cabin.
-- The quotation of a bad word is at most 165 characters, all of them printable ASCII.
+- Two maps count as the same cabin exactly if they have as many rows, and as many passengers in
+  each. Otherwise the comparison finds the first row that differs.
+- A fitted policy has as many rows as its map, and as many passengers in each. That each seat stays
+  in its place, and an empty one stays empty, is only tested.
+- Quoting a bad word gives at most 165 characters, all of them printable ASCII, and cleaning a map's
+  name for the `# Fitted to` comment leaves no line break in it. That the program prints those safe
+  forms is only tested.
 
-For `show --cabin`, it's proved that no line break is left in the name that goes in its comment. That
-the fitted map has at most 32,000,000 bytes is checked on every call.
+Two rules are checked on every call instead: a league's policies all have one cabin, and a map from
+`show --cabin` has at most 32,000,000 bytes. Outside the flights, indexes and sums that the compiler
+can't prove safe are checked at run time too.
 
 The proofs are about the source code, so they rely on the compiler, on the libraries doing what they
-say, and on parallel work giving a plain loop's result. Outside a contest, indexes and sums that the
-compiler can't prove safe are checked at run time.
+say, and on parallel work giving a plain loop's result.
 
-The longer proofs are in src/proofs/, each named for its module. proofs/found/ is Stet's record of
-its slow searches. Proving everything afresh takes about three minutes.
+To read them, start with src/flights.stet, which says what each flight should come to, and the
+claims on `race` and `league` in src/contest.stet. A fleet takes two shortcuts, and both are proved
+to give the same times: it lines up row numbers and not passengers, and it times a policy that leaves
+nothing to chance only once. The longer proofs are in src/proofs/, each named for its module.
+proofs/found/ is Stet's record of its slow searches. Proving everything afresh takes about three
+minutes.
 
 ## What's only tested
 
