@@ -11,7 +11,7 @@ No bug found.
   ends and groups of up to 2^63 - 1, in sizes on both sides of a fleet's limits.
 - Piping `show --cabin` into itself, which changed nothing, and racing what it printed.
 - Maps of a million passengers, and of 32,000,000 bytes of bars, periods, digits or blank lines, and
-  maps over each limit. With at most 64 flights, none took over 6 seconds, even in a league of 16. A
+  maps over each limit. None took over 6 seconds, for up to 64 flights, or 16 in a league of 16. A
   fitted map of exactly 32,000,000 bytes is printed and races, and one byte more is refused.
 - Links, folders, pipes, slow, closed and endless input, a full disk, a map cut short or doubled, and
   names with line breaks, control characters or bytes that aren't UTF-8.
