@@ -130,11 +130,34 @@ test "a built-in cabin of over a million passengers is refused" with scenarios {
   })
 }
 
-test "a file with a built-in policy's title is reached by a path" with scenarios {
+fn ambiguous(title: Str) -> CommandResult {
+  refused("{title}: both a built-in policy and a file (use ./{title}, or rename the file)")
+}
+
+test "a file with a built-in policy's title is reached only by a path" with scenarios {
   with_tool(() => {
-    write_file("steffen", "1 2")
-    expect run_command("race steffen -n 1").stdout.contains("\n102 passengers")
-    expect run_command("race ./steffen -n 1").stdout.contains("\n2 passengers")
+    write_file("steffen", "1 1 | 1 1\n2 2 | 2 2\n")
+    expect run_command("race steffen -n 10 --seed 1") == ambiguous("steffen")
+    expect run_command("race ./steffen -n 1").stdout.contains("\n8 passengers")
+  })
+}
+
+// Each of these has two faults, and the file outside-in is one of them.
+test "a title that's also a file is refused where a bad map would be" with scenarios {
+  (arguments, expected) = each(
+    ("league steffen outside-in missing.txt --rows 3", ambiguous("outside-in")),
+    ("league steffen outside-in --rows 166667", ambiguous("outside-in")),
+    ("league zones.txt short outside-in", ambiguous("outside-in")),
+    ("race outside-in --rows 166667", ambiguous("outside-in")),
+    ("race outside-in --rows 0", refused("--rows: has to be at least 1 (see --help)")),
+    ("league outside-in", refused("a league takes 2 to 16 policies")),
+    ("league outside-in outside-in", refused("outside-in: entered twice")),
+    ("league - outside-in", refused("standard input: the seat map has no passengers")),
+  )
+  with_tool(() => {
+    write_file("outside-in", "")
+    write_file("short", "1 1 1 1\n")
+    expect run_command(arguments) == expected
   })
 }
 
