@@ -1,5 +1,6 @@
 // These tests run the real main on a simulated machine.
-import server/scenarios { CommandResult, run_command, start_command, write_file }
+import file_details
+import server/scenarios { CommandResult, main_host, run_command, start_command, write_file }
 
 const two_zones = "2 2 | 2 2\n2 2 | 2 2\n1 1 | 1 1\n1 1 | 1 .\n"
 
@@ -158,6 +159,68 @@ test "a title that's also a file is refused where a bad map would be" with scena
     write_file("outside-in", "")
     write_file("short", "1 1 1 1\n")
     expect run_command(arguments) == expected
+  })
+}
+
+// What a name in the current folder can be.
+table Occupant   | is_file: Bool {
+  nothing        | false
+  seat_map       | true
+  empty_file     | true
+  folder         | false
+  link_to_file   | true
+  link_to_device | true
+  link_to_folder | false
+  broken_link    | false
+}
+
+fn link(name: Str, target: Path) {
+  main_host().edit_disk(disk => {
+    with Fs, Disk, FileInfo, FileControl = edit disk {
+      file_details.make_symlink(target, "./{name}") catch e { panic("couldn't link: {e}") }
+    }
+  })
+}
+
+fn Occupant.create(self, name: Str) {
+  match self {
+    :nothing => {}
+    :seat_map => write_file(name, two_zones)
+    :empty_file => write_file(name, "")
+    :folder => write_file("{name}/notes.txt", "not a map\n")
+    :link_to_file => link(name, "zones.txt")
+    :link_to_device => link(name, "/dev/null")
+    :link_to_folder => link(name, "/tmp")
+    :broken_link => link(name, "absent")
+  }
+}
+
+// Any three built-in policies can enter, so some files in the folder aren't named at all.
+type Titles = List<BuiltIn> where 1 <= it.size <= 3
+
+test "a title is refused if it's also a file, and otherwise the folder changes nothing" (
+  occupants: [Occupant; 6],
+  entered: Titles,
+  map_at: u8?,
+) with scenarios {
+  titles = Set.of(entered.map(chosen => Text(chosen.title))).keys()
+  var names = copy titles
+  if map_at is some(at) { names.insert(at % (names.size + 1), "zones.txt") }
+  command = "{if names.size == 1 { "race" } else { "league" }} {names.join(" ")} -n 2 --seed 1"
+
+  with_tool(() => {
+    (raced, shown) = (run_command(command), run_command("show {titles[0]}"))
+    expect raced.exit_code == 0
+
+    for at, occupant in occupants { occupant.create(BuiltIn.all[at].title) }
+
+    expected = match entered.first_where(chosen => occupants[Int(chosen)].is_file) {
+      some(chosen) => ambiguous(chosen.title)
+      none => raced
+    }
+
+    expect run_command(command) == expected
+    expect run_command("show {titles[0]}") == shown
   })
 }
 
