@@ -6,6 +6,9 @@
   - Padding and wider groups can take a fitted map over 32,000,000 bytes. That one is refused.
   - A line break in MAP's name would end the `# Fitted to` comment, and the rest of the name would be
     read as a row. Each CR or LF is shown as U+FFFD, as in a race's heading.
+- If the system won't say what a built-in policy's title is in the current folder, as with a link
+  into a private folder, or a current folder that can't be searched, the title is refused with the
+  system's reason. The ticket doesn't say, and racing it could break rule 17. Is that what you want?
 
 ## Rules that must always hold
 1. Every queue holds each passenger exactly once.
@@ -32,6 +35,7 @@
 15. `show --cabin` gives each passenger the group that a league gives that seat when the map is its
     first.
 16. `show --cabin` adds, drops and moves no row, seat or bar, and an empty seat stays empty.
+17. A name that could mean either my file or a built-in policy is never raced.
 
 ## Other rules
 - A flight is won by the side that takes fewer turns. A race has a winner only if wins and losses
@@ -49,8 +53,9 @@
   valid UTF-8. The others, including `\` and `"`, are shown as they are.
 - A seat map doesn't state its size, since people write maps by hand. One that's cut short races as
   the smaller cabin, and the report's heading gives the counts.
-- A built-in policy's title comes before a file of the same name, which `./NAME` still reaches.
-  After `--cabin`, a name is always a file.
+- `race` and `league` refuse a built-in policy's title if the current folder has a file of that name,
+  at the point where they'd refuse a bad map. An empty file, a pipe, a device and a link to any file
+  count. A folder, a link to one and a link that leads nowhere don't.
 - `--rows` and `--seats` are refused with a seat map, since the map is the cabin.
 - A built-in cabin has one aisle, with the extra seat of an odd row on its right.
 - The standard deviation divides by the number of flights. The median and "95% within" are the fewest

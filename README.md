@@ -50,6 +50,10 @@ To start from a built-in policy, save its map, edit it, and race the file (or `-
     tmp/boarding show outside-in > tmp/mine.txt
     tmp/boarding race tmp/mine.txt
 
+If the current folder has a file with a built-in policy's title, such as `steffen`, `race` and
+`league` refuse that name, since it could mean either. Write `./steffen` for the file, or rename the
+file to race the built-in policy.
+
 ## Running a league
 
 `league` takes 2 to 16 policies and `race`'s options, and the shuffled queue always enters too.
@@ -181,6 +185,8 @@ About cabins and maps:
 - No policy ever holds more than 1,000,000 passengers, even while its map is being read.
 - `--rows` and `--seats` make too large a cabin exactly if they multiply to more than that.
 - Every read of a file or standard input has a limit of 32,000,000 bytes.
+- A race or a league only takes a name as a built-in policy's title after it has looked for a file of
+  that name, and found none. What counts as a file is only tested.
 - Two maps count as the same cabin exactly if they have as many rows, and as many passengers in
   each. Otherwise the comparison finds the first row that differs.
 - A fitted policy has as many rows as its map, and as many passengers in each. That each seat stays

@@ -53,8 +53,11 @@ RaceOptions is cli.Cli {
 
 // However long a file or a stream is, reading it stops at the limit for a seat map.
 claim before io.Reader.read_all(_, max_bytes) { max_bytes == 32_000_000 }
-claim never uses files except [io.reader_or_stdin, io.Reader.read_all]
+claim never uses files except [io.reader_or_stdin, io.Reader.read_all, io.stat]
 claim never uses Stdin except [io.reader_or_stdin, io.Reader.read_all]
+
+// A contest can't look up a title without looking for a file of that name.
+claim never uses built_in.find except [choose_built_in, show]
 
 // The user asked for something that can't be done.
 type Refusal { message: Text }
@@ -69,9 +72,32 @@ fn choose_shape(rows: TypedCount?, seats: TypedCount?) -> Shape {
   Shape.or_default(rows?.value, seats?.value) else fail Refusal { message: cabin_limit }
 }
 
-// A built-in policy's title comes before a file of that name, which ./NAME still reaches.
+// Returns none if the name isn't a built-in policy's title.
+fn choose_built_in(source: cli.FileOrDash) -> BuiltIn? {
+  claim if succeeds and result is not none { is_file(source) returned false }
+
+  chosen = try built_in.find(source.text())
+  if is_file(source) {
+    advice = "use ./{chosen.title}, or rename the file"
+    fail Refusal { message: "{chosen.title}: both a built-in policy and a file ({advice})" }
+  }
+
+  chosen
+}
+
+// Follows links. A pipe or a device counts, since a map can be read from one.
+fn is_file(source: cli.FileOrDash) -> Bool {
+  path = source.path() else return false
+  found = io.stat(path) catch e {
+    if e.reason is :invalid { return false }  // Links that form a loop lead to no file.
+    fail Refusal { message: "{e.unquoted()} (it could be a file as well as a built-in policy)" }
+  }
+
+  found is some(stat) and stat.kind != :folder
+}
+
 fn choose_policy(source: cli.FileOrDash, options: RaceOptions) -> Policy {
-  if built_in.find(source.text()) is some(chosen) {
+  if choose_built_in(source) is some(chosen) {
     return chosen.policy(choose_shape(options.rows, options.seats))
   }
 
@@ -135,7 +161,7 @@ type FirstMap { name: Text, policy: Policy, position_of: List<Position> }
 fn choose_policies(sources: [cli.FileOrDash], options: RaceOptions) -> List<Policy> {
   var entries = List<Entry>(), first_map: FirstMap? = none
   for source in sources {
-    if built_in.find(source.text()) is some(chosen) {
+    if choose_built_in(source) is some(chosen) {
       entries.push(:built_in(chosen))
       continue
     }

@@ -224,6 +224,14 @@ test "a title is refused if it's also a file, and otherwise the folder changes n
   })
 }
 
+test "a title is refused if there's no telling whether it's a file" with scenarios {
+  with_tool(() => {
+    main_host().edit_disk(disk => { disk.denied = ["steffen"] })
+    expect run_command(each("race steffen -n 1", "league outside-in steffen -n 1"))
+      == refused("steffen: access is denied (it could be a file as well as a built-in policy)")
+  })
+}
+
 test "show prints a seat map" with scenarios {
   expected = """
     # steffen: one by one from the back, in every other row, windows first

@@ -30,6 +30,23 @@ mkdir folder
 expect_exit 2 "$PROGRAM" race folder
 expect_text err "folder: it's a folder"
 
+# A title is refused if a map could be read by that name, even from a pipe or another folder.
+mkdir titles
+cd titles
+: > free-for-all
+ln -s ../zones.txt back-to-front
+mkfifo front-to-back
+for title in free-for-all back-to-front front-to-back; do
+  expect_exit 2 timeout 20 "$PROGRAM" race "$title" -n 1
+  expect_text err "boarding: $title: both a built-in policy and a file (use ./$title, or rename"
+done
+
+mkdir outside-in
+ln -s absent reverse-pyramid
+ln -s steffen steffen
+expect_exit 0 "$PROGRAM" league outside-in reverse-pyramid steffen ./back-to-front -n 1
+cd ..
+
 # A cabin's name is printed byte for byte, apart from its line breaks, which would add rows.
 name=$(printf 'caf\351\t1\n2\r3')
 cp zones.txt "$name"
