@@ -83,6 +83,87 @@ test "each side's results are shown under its own name" with scenarios {
   })
 }
 
+test "a rout in nine flights isn't put down to luck" with scenarios {
+  expected = """
+    steffen against a shuffled queue
+    102 passengers in 17 rows, called in 102 groups
+    9 flights, seed 1
+
+    Turns  your policy                   shuffled queue
+       12  ████████████████████████████
+       13
+       14
+       15
+       16
+       17
+       18                                ██████▏
+       19
+       20                                ██████▏
+       21                                █████████▎
+       22                                ███
+       23                                ███
+
+    Turns to board  average  std dev  best  median  95% within  worst
+    your policy       12.00     0.00    12      12          12     12
+    shuffled queue    20.44     1.57    18      21          23     23
+
+    Boarded first   flights   share
+    your policy           9  100.0%
+    tie                   0    0.0%
+    shuffled queue        0    0.0%
+
+    Too few flights to call: a verdict needs at least 10.
+    On average, your policy takes 58.7% of the shuffled queue's time.
+    A perfect policy would board this cabin in 6 turns.
+
+    """
+
+  with_tool(() => {
+    expect run_command("race steffen -n 9 --seed 1") == CommandResult { stdout: expected }
+  })
+}
+
+test "ten flights are enough for a winner" with scenarios {
+  expected = """
+    steffen against a shuffled queue
+    102 passengers in 17 rows, called in 102 groups
+    10 flights, seed 1
+
+    Turns  your policy                   shuffled queue
+       12  ████████████████████████████
+       13
+       14
+       15
+       16
+       17
+       18                                █████▌
+       19
+       20                                █████▌
+       21                                ████████▍
+       22                                ██▊
+       23                                ██▊
+       24                                ██▊
+
+    Turns to board  average  std dev  best  median  95% within  worst
+    your policy       12.00     0.00    12      12          12     12
+    shuffled queue    20.80     1.83    18      21          24     24
+
+    Boarded first   flights   share
+    your policy          10  100.0%
+    tie                   0    0.0%
+    shuffled queue        0    0.0%
+
+    Your policy wins!
+    On average, your policy takes 57.7% of the shuffled queue's time.
+    A perfect policy would board this cabin in 6 turns.
+
+    """
+
+  with_tool(() => {
+    expect run_command("race steffen -n 10 --seed 1") == CommandResult { stdout: expected }
+  })
+}
+
 test "the seed that's printed repeats the contest" with scenarios {
   with_tool(() => {
     first = run_command("race zones.txt -n 50")
@@ -452,7 +533,7 @@ test "two maps that call the same groups share a place, and always tie" with sce
   })
 }
 
-test "nine wins out of nine are too close to call" with scenarios {
+test "nine wins out of nine are too few to call" with scenarios {
   expected = """
     League of 2 policies and a shuffled queue
     6 passengers in 6 rows
@@ -468,7 +549,7 @@ test "nine wins out of nine are too close to call" with scenarios {
     fast.txt      shuffled queue     9     0       0
     slow.txt      shuffled queue     9     0       0
 
-    Too close to call between fast.txt and slow.txt.
+    Too few flights to call: a verdict needs at least 10.
     A perfect policy would board this cabin in 1 turn.
 
     """

@@ -17,7 +17,8 @@ expect_refusal() {
     || fail "$*: expected '$message', but got exit code $code and '$(head -c 300 err)'"
 }
 
-# Takes the checksum that the report had before there were limits, and then the race's arguments.
+# Takes the checksum of a race's report, whose numbers are as they were before there were limits,
+# and then the race's arguments.
 expect_report() {
   expected=$1
   shift
@@ -30,12 +31,12 @@ repeat() { yes "$1" | head -n "$2"; }
 
 too_many='a cabin can have at most 1,000,000 passengers'
 
-expect_report 2782588886 free-for-all --rows 1 --seats 1000000
-expect_report 311210974 outside-in --rows 166666
+expect_report 2949119594 free-for-all --rows 1 --seats 1000000
+expect_report 1823606786 outside-in --rows 166666
 
 # Empty seats don't count.
 { repeat '1 . | . 2' 500000; echo '. .'; } > full.txt
-expect_report 819373996 full.txt
+expect_report 630338357 full.txt
 
 { cat full.txt; echo 3; } > over.txt
 expect_refusal "over.txt: $too_many" race over.txt -n 1
@@ -64,8 +65,8 @@ too_long='a seat map can have at most 32,000,000 bytes'
 
 # Every byte counts: a byte order mark, a comment, both halves of a CR LF, and blank lines.
 { printf '\357\273\277# two\r\n2\r\n1\r\n'; repeat '' 31999984; } > longest.txt
-expect_report 406191079 longest.txt
-expect_report 1876332556 - < longest.txt
+expect_report 578538219 longest.txt
+expect_report 974360270 - < longest.txt
 
 echo >> longest.txt
 expect_refusal "longest.txt: $too_long" race longest.txt -n 1
