@@ -562,6 +562,27 @@ test "nine wins out of nine are too few to call" with scenarios {
   })
 }
 
+type FewFlights = Int where 1 <= it <= 20
+type FewRows = Int where 1 <= it <= 8
+
+test "a contest is too few to call exactly if it has under ten flights" (
+  chosen: BuiltIn,
+  rows: FewRows,
+  flights: FewFlights,
+  seed: u64,
+) with scenarios {
+  rival = if chosen == :front_to_back { "steffen" } else { "front-to-back" }
+  contest = each("race {chosen.title}", "league {chosen.title} {rival}")
+  with_tool(() => {
+    lines = run_command("{contest} --rows {rows} -n {flights} --seed {seed}").stdout.lines()
+    openings: List<Text> = ["Too ", "Winner: ", "Your policy wins", "The shuffled queue wins"]
+    verdicts = lines.filter(line => openings.any(opening => line.starts_with(opening)))
+    expect verdicts.size == 1
+    expect (verdicts[0] == "Too few flights to call: a verdict needs at least 10.")
+      == (flights < 10)
+  })
+}
+
 test "a map with an extra empty row isn't the same cabin" with scenarios {
   with_tool(() => {
     write_file("a.txt", "2 2\n1 1\n")
