@@ -40,6 +40,8 @@
 ## Other rules
 - A flight is won by the side that takes fewer turns. A race has a winner only if wins and losses
   differ by more than three times the square root of their sum, and is otherwise too close to call.
+- Nobody can win a race or a league of fewer than 10 flights, so its verdict is "Too few flights to
+  call", and never "Too close to call".
 - With one seed, all policies for the same cabin meet the same shuffled queues.
 - A group is a whole number from 0 to 2^63 - 1, and gaps between groups mean nothing. A seed is from
   0 to 2^64 - 1.

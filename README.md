@@ -29,10 +29,10 @@ The last of those draws a histogram of each side's times, and then prints:
     On average, your policy takes 60.5% of the shuffled queue's time.
     A perfect policy would board this cabin in 6 turns.
 
-`--flights N` sets the number of flights. Without `--seed`, each run picks a seed and prints it.
-The built-in policies use 17 rows of 6 seats, unless you give `--rows` or `--seats`. None of them is
-perfect there. The exit code is 2 for a bad command line or seat map, 3 if output was lost, and 102
-if memory ran out.
+`--flights N` sets the number of flights, and a verdict needs at least 10, in a race or a league.
+Without `--seed`, each run picks a seed and prints it. The built-in policies use 17 rows of 6 seats,
+unless you give `--rows` or `--seats`. None of them is perfect there. The exit code is 2 for a bad
+command line or seat map, 3 if output was lost, and 102 if memory ran out.
 
 ## Writing a policy
 
@@ -115,8 +115,8 @@ apply to each map alone. `show --cabin` also refuses to print a map of more byte
 couldn't be raced. The number of flights has no limit.
 
 A cabin of a million passengers takes about 250 MB on four cores, which board only 10 to 40 of its
-flights a second, so give it a small `--flights`. A league of 16 in that cabin takes about 1.5 GB,
-and boards 2 to 5 flights a second.
+flights a second, so give it a small `--flights`, such as 10 or 20. A league of 16 in that cabin
+takes about 1.5 GB, and boards 2 to 5 flights a second.
 
 ## Speed
 

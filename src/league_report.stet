@@ -64,6 +64,7 @@ fn head_to_head_table(names: [Text], scores: [Score], ranked: [Standing]) -> Tex
 fn verdict(names: [Text], scores: [Score], ranked: [Standing]) -> Text {
   top = names[ranked[0].entrant]
   match close_rival(scores, ranked) {
+    some(_) if scores[0].times.flights() < report.min_flights => report.too_few_line
     some(rival) => "Too close to call between {top} and {names[rival]}.\n"
     none => "Winner: {top}\n"
   }

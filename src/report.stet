@@ -81,6 +81,10 @@ table Verdict   | sentence: Str {
   too_close     | "Too close to call: luck could explain the difference in wins."
 }
 
+// In fewer flights than this, no lead is more than luck could explain, in a race or a league.
+pub const min_flights = 10
+pub const too_few_line: Text = "Too few flights to call: a verdict needs at least {min_flights}.\n"
+
 // A sign test. Between equals, wins minus losses has a standard deviation of the square root of
 // their sum, and the winner has to lead by more than three of those.
 fn verdict(wins: Int, losses: Int) -> Verdict {
@@ -89,9 +93,15 @@ fn verdict(wins: Int, losses: Int) -> Verdict {
   if lead > 0 { :policy_wins } else { :shuffled_wins }
 }
 
+fn verdict_lines(results: Results) -> Text {
+  outcome = verdict(results.wins, results.losses)
+  if outcome == :too_close and results.policy.flights() < min_flights { return too_few_line }
+  "{outcome.sentence}\n"
+}
+
 fn conclusion(policy: Policy, results: Results) -> Text {
   time_taken = 100.0 * results.policy.summary().mean / results.shuffled.summary().mean
-  "{verdict(results.wins, results.losses).sentence}\n"
+  verdict_lines(results)
     + "On average, your policy takes {time_taken.to_fixed(1)}% of the shuffled queue's time.\n"
     + perfect_line(policy.cabin)
 }
