@@ -56,7 +56,7 @@ pub spec fn Results.describes(self, flown: [Flight]) -> Bool {
     }
 }
 
-fn Results.new(scores: [Score]) -> Results {
+pub fn Results.new(scores: [Score]) -> Results {
   proved require scores.size == 2, scores[1].duels.size == 1
   proved require scores[0].flights() == scores[1].flights()
 
