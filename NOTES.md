@@ -36,10 +36,15 @@
     first.
 16. `show --cabin` adds, drops and moves no row, seat or bar, and an empty seat stays empty.
 17. A name that could mean either my file or a built-in policy is never raced.
+18. When the winner is behind by the other measure, the report says so, and only then.
 
 ## Other rules
 - A flight is won by the side that takes fewer turns. A race has a winner only if wins and losses
   differ by more than three times the square root of their sum, and is otherwise too close to call.
+- If a race's loser has fewer exact total turns than its winner, a line after the verdict says so.
+  If a league's winner has more losses than wins against any rival, a line after `Winner:` names the
+  highest of them in the standings. Equal totals, equal counts and a report with no winner add
+  nothing.
 - Nobody can win a race or a league of fewer than 10 flights, so its verdict is "Too few flights to
   call", and never "Too close to call".
 - With one seed, all policies for the same cabin meet the same shuffled queues.

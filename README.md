@@ -80,6 +80,15 @@ always tie. There's a winner only if its lead in turns over every rival is more 
 explain. `free-for-all` draws its own shuffle, as in a race, so it needn't tie with the shuffled
 queue.
 
+A race goes by flights won and a league by average turns, so the same flights can have opposite
+winners. Whenever a winner is behind by the other measure, the line after the verdict says so:
+
+    The shuffled queue wins.
+    That goes by flights won. By average turns, as in a league, your policy is ahead.
+
+    Winner: p.txt
+    That goes by average turns. Head to head, shuffled queue boarded first more often.
+
 Everyone boards one cabin. With only built-in policies, `--rows` and `--seats` give it. Otherwise
 it's the first seat map, and every other map needs as many rows, and as many passengers in each.
 Built-in policies are fitted to that first map a row at a time, and its empty seats stay empty. So if
@@ -221,6 +230,8 @@ minutes.
 - That a map right at a limit is raced and one just over it is refused, that the longest maps from
   `show` can be raced, and what each refusal says, including which bytes it quotes. A refusal's
   memory was only measured by hand, and was under 70 MB for a map that's over a limit as it's read.
+- That a report says so exactly when its winner is behind by the other measure, and exactly when it
+  has too few flights to call.
 - The average, the standard deviation, the perfect policy's time, the verdict, the chart, the report
   and the exit codes.
 - That src/aisle.stet means what the spec does. Each way of timing, and whole contests, are compared

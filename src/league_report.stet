@@ -4,7 +4,7 @@ import unicode
 import ./policy { Policy }
 import ./report
 import ./score { Score, duel_between }
-import ./standings { Standing, close_rival, rank }
+import ./standings { Standing, close_rival, rank, rival_with_more_wins }
 
 // The scores are the policies', and then the shuffled queue's.
 pub fn render(policy_names: [Text], policies: [Policy], seed: u64, scores: [Score]) -> Text {
@@ -66,6 +66,11 @@ fn verdict(names: [Text], scores: [Score], ranked: [Standing]) -> Text {
   match close_rival(scores, ranked) {
     some(_) if scores[0].times.flights() < report.min_flights => report.too_few_line
     some(rival) => "Too close to call between {top} and {names[rival]}.\n"
-    none => "Winner: {top}\n"
+    none => "Winner: {top}\n" + head_to_head_note(names, scores, ranked)
   }
+}
+
+fn head_to_head_note(names: [Text], scores: [Score], ranked: [Standing]) -> Text {
+  rival = rival_with_more_wins(scores, ranked) else return ""
+  "That goes by average turns. Head to head, {names[rival]} boarded first more often.\n"
 }

@@ -96,7 +96,20 @@ fn verdict(wins: Int, losses: Int) -> Verdict {
 fn verdict_lines(results: Results) -> Text {
   outcome = verdict(results.wins, results.losses)
   if outcome == :too_close and results.policy.flights() < min_flights { return too_few_line }
+
+  loser = faster_loser(outcome, results) else return "{outcome.sentence}\n"
   "{outcome.sentence}\n"
+    + "That goes by flights won. By average turns, as in a league, {loser} is ahead.\n"
+}
+
+// Names the side that lost the race, if it took fewer turns in all.
+fn faster_loser(outcome: Verdict, results: Results) -> Text? {
+  (ours, theirs) = (results.policy.total_turns(), results.shuffled.total_turns())
+  match outcome {
+    :policy_wins if theirs < ours => "the {shuffled_label}"
+    :shuffled_wins if ours < theirs => policy_label
+    else => none
+  }
 }
 
 fn conclusion(policy: Policy, results: Results) -> Text {

@@ -38,3 +38,16 @@ pub fn close_rival(scores: [Score], standings: [Standing]) -> Size? {
 
   none
 }
+
+// Returns the highest rival that boarded first more often than the top entrant, if there is one.
+pub fn rival_with_more_wins(scores: [Score], standings: [Standing]) -> Size? {
+  require standings.size > 0
+
+  top = standings[0].entrant
+  for rival in standings[1..] {
+    duel = duel_between(scores, top, rival.entrant)
+    if duel.losses > duel.wins { return rival.entrant }
+  }
+
+  none
+}
