@@ -455,6 +455,7 @@ test "built-in policies are fitted to a map that's typed after them" with scenar
   expected = """
     League of 4 policies and a shuffled queue
     23 passengers in 6 rows
+    Built-in policies fitted to standard input
     25 flights, seed 7
 
     Place  entrant          groups  average  std dev  best  median  95% within  worst
@@ -500,10 +501,75 @@ test "built-in policies are fitted to a map that's typed after them" with scenar
   })
 }
 
+test "a league names the map that its built-in policies were fitted to" with scenarios {
+  expected = """
+    League of 3 policies and a shuffled queue
+    4 passengers in 2 rows
+    Built-in policies fitted to c.txt
+    21 flights, seed 1
+
+    Place  entrant         groups  average  std dev  best  median  95% within  worst
+        1  outside-in           2     2.76     0.43     2       3           3      3
+        2  shuffled queue       1     2.95     0.72     2       3           4      4
+        3  c.txt                2     4.00     0.00     4       4           4      4
+        3  a.txt                2     4.00     0.00     4       4           4      4
+
+    Head to head    against         wins  ties  losses
+    outside-in      shuffled queue     8     7       6
+    outside-in      c.txt             21     0       0
+    outside-in      a.txt             21     0       0
+    shuffled queue  c.txt             16     5       0
+    shuffled queue  a.txt             16     5       0
+    c.txt           a.txt              0    21       0
+
+    Too close to call between outside-in and shuffled queue.
+    A perfect policy would board this cabin in 2 turns.
+
+    """
+
+  with_tool(() => {
+    write_file("a.txt", "1 . . 1\n2 . . 2\n")
+    write_file("c.txt", "1 1 . .\n2 2 . .\n")
+    expect run_command("league outside-in c.txt a.txt -n 21 --seed 1")
+      == CommandResult { stdout: expected }
+  })
+}
+
+test "a folder doesn't hide a title, and a path reaches a file that has one" with scenarios {
+  expected = """
+    League of 2 policies and a shuffled queue
+    16 passengers in 4 rows
+    Built-in policies fitted to ./outside-in
+    10 flights, seed 1
+
+    Place  entrant         groups  average  std dev  best  median  95% within  worst
+        1  steffen             16     6.00     0.00     6       6           6      6
+        2  shuffled queue       1     7.90     1.14     6       8          10     10
+        3  ./outside-in         4    16.00     0.00    16      16          16     16
+
+    Head to head    against         wins  ties  losses
+    steffen         shuffled queue     9     1       0
+    steffen         ./outside-in      10     0       0
+    shuffled queue  ./outside-in      10     0       0
+
+    Too close to call between steffen and shuffled queue.
+    A perfect policy would board this cabin in 4 turns.
+
+    """
+
+  with_tool(() => {
+    write_file("steffen/notes.txt", "not a map\n")
+    write_file("outside-in", "1 1 | 1 1\n2 2 | 2 2\n3 3 | 3 3\n4 4 | 4 4\n")
+    expect run_command("league steffen ./outside-in -n 10 --seed 1")
+      == CommandResult { stdout: expected }
+  })
+}
+
 test "two maps that call the same groups share a place, and always tie" with scenarios {
   expected = """
     League of 3 policies and a shuffled queue
     7 passengers in 3 rows
+    Built-in policies fitted to b.txt
     21 flights, seed 3
 
     Place  entrant         groups  average  std dev  best  median  95% within  worst

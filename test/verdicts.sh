@@ -39,6 +39,7 @@ END
 diff - report << END
 League of 2 policies and a shuffled queue
 8 passengers in 4 rows
+Built-in policies fitted to p.txt
 1,000,000 flights, seed 1
 
 Place  entrant         groups  average  std dev  best  median  95% within  worst
