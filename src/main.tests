@@ -565,6 +565,36 @@ test "a folder doesn't hide a title, and a path reaches a file that has one" wit
   })
 }
 
+// `map_name` is how the standings show a map, and is none for a built-in policy.
+table Entrant | typed: Str    | map_name: Str? {
+  steffen     | "steffen"     | none
+  outside_in  | "outside-in"  | none
+  file        | "zones.txt"   | "zones.txt"
+  piped       | "-"           | "standard input"
+  odd_name    | "a\u{1b}.txt" | "a\u{fffd}.txt"
+}
+
+test "a heading names the first map, exactly if a league has a built-in policy too" (
+  drawn: List<Entrant>,
+) with scenarios {
+  entrants = Set.of(drawn).keys()
+  if entrants.size < 2 { return }
+
+  maps = entrants.filter_map(entrant => entrant.map_name.map(name => Text(name)))
+  fitted = if 0 < maps.size < entrants.size {
+    "Built-in policies fitted to {maps[0]}\n"
+  } else {
+    ""
+  }
+
+  with_tool(() => {
+    write_file(Entrant.odd_name.typed, two_zones)
+    names = entrants.map(entrant => Text(entrant.typed)).join(" ")
+    report = run_command("league {names} -n 1 --seed 1", input: two_zones).stdout
+    expect report.contains(" rows\n{fitted}1 flight, seed 1\n\n")
+  })
+}
+
 test "two maps that call the same groups share a place, and always tie" with scenarios {
   expected = """
     League of 3 policies and a shuffled queue
