@@ -78,6 +78,8 @@
 - A fitted built-in policy gives each seat the group that `show` gives its row and position, in a
   cabin with the map's number of rows and that row's number of seats. Empty rows and seats count, and
   bars don't. That holds even where `show` would refuse so large a cabin.
+- A league with both a map and a built-in policy has `Built-in policies fitted to MAP` in its heading,
+  between its passengers and its flights. MAP is the first map's name, as the standings show it.
 - A league with several faults is refused for an option that can't be read first, then for its number
   of policies, the first that's entered twice, the first bad map, `--rows` or `--seats`, and last for
   the first map whose cabin differs, with the first row that does.

@@ -92,7 +92,8 @@ winners. Whenever a winner is behind by the other measure, the line after the ve
 Everyone boards one cabin. With only built-in policies, `--rows` and `--seats` give it. Otherwise
 it's the first seat map, and every other map needs as many rows, and as many passengers in each.
 Built-in policies are fitted to that first map a row at a time, and its empty seats stay empty. So if
-your maps leave different seats empty, which comes first can change how a built-in policy does.
+your maps leave different seats empty, which comes first can change how a built-in policy does. The
+heading names it, as in `Built-in policies fitted to c.txt`.
 
 ## Showing a built-in policy on your cabin
 
@@ -226,7 +227,7 @@ minutes.
   seat, and prints a map that can be raced, and which refusal it gives. It was measured by hand on
   the largest maps, where it took about a second and 100 MB at most.
 - Which refusal a league gives, how its verdict picks a winner or a rival from the pairs, and that
-  its report puts each number beside the right name.
+  its report puts each number beside the right name, and names the map that policies were fitted to.
 - That a map right at a limit is raced and one just over it is refused, that the longest maps from
   `show` can be raced, and what each refusal says, including which bytes it quotes. A refusal's
   memory was only measured by hand, and was under 70 MB for a map that's over a limit as it's read.

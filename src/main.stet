@@ -157,8 +157,11 @@ type Entry = built_in(BuiltIn) | map(name: Text, Policy)
 // The seat map that gives a league its cabin.
 type FirstMap { name: Text, policy: Policy, position_of: List<Position> }
 
-// Returns a league's policies, all for one cabin. Every map is read before any cabin is refused.
-fn choose_policies(sources: [cli.FileOrDash], options: RaceOptions) -> List<Policy> {
+// A league's policies, all for one cabin. If any were fitted to a map, `fitted_to` is its name.
+type Lineup { policies: List<Policy>, fitted_to: Text? = none }
+
+// Every map is read before any cabin is refused.
+fn choose_policies(sources: [cli.FileOrDash], options: RaceOptions) -> Lineup {
   var entries = List<Entry>(), first_map: FirstMap? = none
   for source in sources {
     if choose_built_in(source) is some(chosen) {
@@ -175,9 +178,14 @@ fn choose_policies(sources: [cli.FileOrDash], options: RaceOptions) -> List<Poli
     entries.push(:map(name, from_file))
   }
 
-  first = first_map else return sources.map(source => choose_policy(source, options))
+  first = first_map
+    else return Lineup { policies: sources.map(source => choose_policy(source, options)) }
+
   refuse_resizing(options)
-  entries.map(entry => first.admit(entry))
+  Lineup {
+    policies: entries.map(entry => first.admit(entry)),
+    fitted_to: if entries.any(entry => entry is :built_in(_)) { first.name } else { none },
+  }
 }
 
 fn FirstMap.admit(self, entry: Entry) -> Policy {
@@ -203,10 +211,10 @@ fn league(sources: [cli.FileOrDash], options: RaceOptions) -> Text {
     }
   }
 
-  policies = choose_policies(sources, options)
+  Lineup { policies, fitted_to } = choose_policies(sources, options)
   seed = choose_seed(options)
   scores = contest.league(policies, options.flights, seed)
-  league_report.render(sources.map(policy_name), policies, seed, scores)
+  league_report.render(sources.map(policy_name), policies, fitted_to, seed, scores)
 }
 
 fn show(name: Str, options: ShowOptions) -> List<u8> {
