@@ -58,8 +58,11 @@ expect_exit 0 "$PROGRAM" race fitted.txt -n 1
 expect_text out '8 passengers in 2 rows'
 
 if [ -c /dev/full ]; then
-  expect_exit 3 sh -c '"$PROGRAM" race zones.txt -n 1 > /dev/full'
-  expect_text err 'the output is incomplete'
+  for arguments in 'race zones.txt -n 1' list --help -h help 'help race' 'race --help' 'league -h' \
+    'list --help' 'show --help'; do
+    expect_exit 3 sh -c "\"\$PROGRAM\" $arguments > /dev/full"
+    expect_text err 'boarding: the output is incomplete: '
+  done
 fi
 
 expect_exit 0 "$PROGRAM" --help
