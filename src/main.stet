@@ -56,6 +56,10 @@ claim before io.Reader.read_all(_, max_bytes) { max_bytes == 32_000_000 }
 claim never uses files except [io.reader_or_stdin, io.Reader.read_all, io.stat]
 claim never uses Stdin except [io.reader_or_stdin, io.Reader.read_all]
 
+// All output goes through `io.with_stdout`, so that main can tell if any was lost.
+claim never uses Stdout except [io.with_stdout, cli.read]
+claim before cli.read<Command>(_, _, _, _, prints_help) { not prints_help }
+
 // A contest can't look up a title without looking for a file of that name.
 claim never uses built_in.find except [choose_built_in, show]
 
@@ -255,6 +259,8 @@ fn run(command: Command) -> List<u8> {
 }
 
 fn main() -> u8 {
+  claim if io.with_stdout failed _ { result == 3 }
+
   command = cli.read<Command>("boarding") catch e { return cli.report(e) }
   output = run(command) catch e {
     return io.report(2, "boarding: {system.unquoted_line(e.message)}")
