@@ -32,7 +32,8 @@ The last of those draws a histogram of each side's times, and then prints:
 `--flights N` sets the number of flights, and a verdict needs at least 10, in a race or a league.
 Without `--seed`, each run picks a seed and prints it. The built-in policies use 17 rows of 6 seats,
 unless you give `--rows` or `--seats`. None of them is perfect there. The exit code is 2 for a bad
-command line or seat map, 3 if output was lost, and 102 if memory ran out.
+command line or seat map, 3 if any output was lost, even help, and 102 if memory ran out. A reader
+that closes its pipe, as `head` does, ends the program quietly with 141.
 
 ## Writing a policy
 
@@ -205,6 +206,9 @@ About cabins and maps:
   name for the `# Fitted to` comment leaves no line break in it. That the program prints those safe
   forms is only tested.
 
+All that goes to standard output, including help, is written in one way, and if that reports a
+failure, the exit code is 3.
+
 Two rules are checked on every call instead: a league's policies all have one cabin, and a map from
 `show --cabin` has at most 32,000,000 bytes. Outside the flights, indexes and sums that the compiler
 can't prove safe are checked at run time too.
@@ -234,7 +238,7 @@ minutes.
 - That a report says so exactly when its winner is behind by the other measure, and exactly when it
   has too few flights to call.
 - The average, the standard deviation, the perfect policy's time, the verdict, the chart, the report
-  and the exit codes.
+  and the other exit codes.
 - That src/aisle.stet means what the spec does. Each way of timing, and whole contests, are compared
   with a second simulation that was written separately.
 - That the draw is fair. This rests on the library's generator, and tests find that every order of a

@@ -258,17 +258,26 @@ fn run(command: Command) -> List<u8> {
   }
 }
 
-fn main() -> u8 {
-  claim if io.with_stdout failed _ { result == 3 }
-
-  command = cli.read<Command>("boarding") catch e { return cli.report(e) }
-  output = run(command) catch e {
-    return io.report(2, "boarding: {system.unquoted_line(e.message)}")
-  }
-
+// Returns the exit code.
+fn print(output: [u8]) -> u8 {
   io.with_stdout(add => add(output)) catch e {
     return io.report(3, "boarding: the output is incomplete: {e}")
   }
 
   0
+}
+
+fn main() -> u8 {
+  claim if io.with_stdout failed _ { result == 3 }
+
+  command = cli.read<Command>("boarding", prints_help: false) catch e {
+    if e.reason != :help { return io.report(2, "boarding: {e} (see --help)") }
+    return print(e.help.map(line => "{line.unquoted()}\n").join(""))
+  }
+
+  output = run(command) catch e {
+    return io.report(2, "boarding: {system.unquoted_line(e.message)}")
+  }
+
+  print(output)
 }

@@ -402,6 +402,19 @@ test "a command line that can't be used" with scenarios {
   })
 }
 
+test "help is printed as plain lines" with scenarios {
+  expected = """
+    usage: boarding list
+    list the built-in policies
+      -h, --help
+
+    """
+
+  with_tool(() => {
+    expect run_command(each("list --help", "help list")) == CommandResult { stdout: expected }
+  })
+}
+
 test "a number of rows or seats that can't be used" with scenarios {
   option = each("--rows", "--seats")
   with_tool(() => {
