@@ -1,11 +1,6 @@
 # Notes
 
 ## Open questions
-- `show --cabin` as its ticket words it would break rule 9 in two cases, and the rule wins in both.
-  Is that what you want?
-  - Padding and wider groups can take a fitted map over 32,000,000 bytes. That one is refused.
-  - A line break in MAP's name would end the `# Fitted to` comment, and the rest of the name would be
-    read as a row. Each CR or LF is shown as U+FFFD, as in a race's heading.
 - If the system won't say what a built-in policy's title is in the current folder, as with a link
   into a private folder, or a current folder that can't be searched, the title is refused with the
   system's reason. The ticket doesn't say, and racing it could break rule 17. Is that what you want?
@@ -85,9 +80,10 @@
   the first map whose cabin differs, with the first row that does.
 - A policy is entered twice only if it's typed the same, so `a.txt` can meet `./a.txt`.
 - `show --cabin` prints `# Fitted to MAP` between `show`'s two comments. MAP is `standard input`, or
-  the name byte for byte as typed, apart from line breaks. Then come the map's rows, with their seats
-  and bars one space apart, and an LF after each. Groups and periods are right-aligned to the largest
-  group printed, and bars aren't padded. The map's own groups, comments and blank lines are dropped.
+  the name byte for byte as typed, with U+FFFD for each CR or LF. Then come the map's rows, with their
+  seats and bars one space apart, and an LF after each. Groups and periods are right-aligned to the
+  largest group printed, and bars aren't padded. The map's own groups, comments and blank lines are
+  dropped.
 - `show --cabin` with several faults is refused for an option that can't be read first, then for an
   unknown policy, `--rows` or `--seats`, a missing or bad map, and last for a fitted map of over
   32,000,000 bytes, counting its comments.

@@ -196,8 +196,8 @@ About cabins and maps:
 - No policy ever holds more than 1,000,000 passengers, even while its map is being read.
 - `--rows` and `--seats` make too large a cabin exactly if they multiply to more than that.
 - Every read of a file or standard input has a limit of 32,000,000 bytes.
-- A race or a league only takes a name as a built-in policy's title after it has looked for a file of
-  that name, and found none. What counts as a file is only tested.
+- A name that's typed for a race or a league only finds a built-in policy if the check for a file of
+  that name has said that there's none. That check itself is only tested.
 - Two maps count as the same cabin exactly if they have as many rows, and as many passengers in
   each. Otherwise the comparison finds the first row that differs.
 - A fitted policy has as many rows as its map, and as many passengers in each. That each seat stays

@@ -1,5 +1,8 @@
 # Reviews
 
+The owner has answered the ten questions below. The program was changed for 1, 2, 6 and 8, and for
+the exit code of lost help. The others need no change.
+
 ## 2027-01-07, at a634936
 
 No bug found.
