@@ -35,13 +35,13 @@
 
 ## Other rules
 - A flight is won by the side that takes fewer turns. A race has a winner only if wins and losses
-  differ by more than three times the square root of their sum, and is otherwise too close to call.
+  differ by more than three times the square root of their sum.
 - If a race's loser has fewer exact total turns than its winner, a line after the verdict says so.
   If a league's winner has more losses than wins against any rival, a line after `Winner:` names the
   highest of them in the standings. Equal totals, equal counts and a report with no winner add
   nothing.
-- Nobody can win a race or a league of fewer than 10 flights, so its verdict is "Too few flights to
-  call", and never "Too close to call".
+- A race or a league with no winner is "Too close to call". With fewer than 10 flights, in which
+  nobody can win, it's "Too few flights to call" instead.
 - With one seed, all policies for the same cabin meet the same shuffled queues.
 - A group is a whole number from 0 to 2^63 - 1, and gaps between groups mean nothing. A seed is from
   0 to 2^64 - 1.
@@ -69,7 +69,7 @@
   order typed, with the shuffled queue last.
 - A league's top entrant is clearly ahead of a rival if the square of the sum of its leads, in turns
   on each flight, is more than nine times the sum of their squares. It wins if it's clearly ahead of
-  all. Otherwise it's too close to call with the highest rival that it isn't clearly ahead of.
+  all. "Too close to call" names the highest rival that it isn't clearly ahead of.
 - A fitted built-in policy gives each seat the group that `show` gives its row and position, in a
   cabin with the map's number of rows and that row's number of seats. Empty rows and seats count, and
   bars don't. That holds even where `show` would refuse so large a cabin.
