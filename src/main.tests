@@ -928,3 +928,215 @@ test "a fitted map keeps its cabin, and always ties with its policy in a league"
       .any(line => line.words().list() == ["shown", chosen.title, "0", "20", "0"])
   })
 }
+
+test "list describes each built-in policy" with scenarios {
+  expected = """
+    free-for-all     everyone at once, just like the opponent
+    back-to-front    four zones of rows, starting at the back
+    front-to-back    four zones of rows, starting at the door
+    outside-in       window seats, then middle seats, then aisle seats
+    reverse-pyramid  diagonal bands, from the rear windows to the front aisle
+    steffen          one by one from the back, in every other row, windows first
+
+    """
+
+  with_tool(() => {
+    expect run_command("list") == CommandResult { stdout: expected }
+  })
+}
+
+test "an odd number of rows leaves gaps between Steffen's groups" with scenarios {
+  expected = """
+    # steffen: one by one from the back, in every other row, windows first
+    # The front row is first. The lowest group boards first.
+     6 | 15  3
+    11 | 20  8
+     5 | 14  2
+    10 | 19  7
+     4 | 13  1
+
+    """
+
+  with_tool(() => {
+    expect run_command("show steffen --rows 5 --seats 3") == CommandResult { stdout: expected }
+  })
+}
+
+test "a row's only seat is on the right of the aisle" with scenarios {
+  expected = """
+    # back-to-front: four zones of rows, starting at the back
+    # The front row is first. The lowest group boards first.
+    | 4
+    | 3
+    | 3
+    | 2
+    | 1
+    | 1
+
+    """
+
+  with_tool(() => {
+    expect run_command("show back-to-front --rows 6 --seats 1")
+      == CommandResult { stdout: expected }
+  })
+}
+
+test "a wide range of times is drawn two turns to a line" with scenarios {
+  expected = """
+    front-to-back against a shuffled queue
+    72 passengers in 4 rows, called in 4 groups
+    37 flights, seed 3
+
+    Turns  your policy                   shuffled queue
+    22-23                                ███▊
+    24-25                                ███
+    26-27                                ██████████▌
+    28-29                                ███████▌
+    30-31                                ▊
+    32-33                                █▌
+    34-35                                ▊
+    36-37
+    38-39
+    40-41
+    42-43
+    44-45
+    46-47
+    48-49
+    50-51
+    52-53
+    54-55
+    56-57
+    58-59
+    60-61
+    62-63
+    64-65
+    66-67
+    68-69
+    70-71
+       72  ████████████████████████████
+
+    Turns to board  average  std dev  best  median  95% within  worst
+    your policy       72.00     0.00    72      72          72     72
+    shuffled queue    26.84     2.76    22      27          33     34
+
+    Boarded first   flights   share
+    your policy           0    0.0%
+    tie                   0    0.0%
+    shuffled queue       37  100.0%
+
+    The shuffled queue wins.
+    On average, your policy takes 268.3% of the shuffled queue's time.
+    A perfect policy would board this cabin in 18 turns.
+
+    """
+
+  with_tool(() => {
+    expect run_command("race front-to-back --rows 4 --seats 18 -n 37 --seed 3")
+      == CommandResult { stdout: expected }
+  })
+}
+
+test "a map with a byte order mark and old Mac line ends races, on the largest seed"
+    with scenarios {
+  seat_map = "\u{feff}# old Mac line ends\r7 7 | 7 .\r. . | . .\r7 7 | 7 7  # one group\r"
+  expected = """
+    standard input against a shuffled queue
+    7 passengers in 3 rows, called in 1 group
+    71 flights, seed 18446744073709551615
+
+    Turns  your policy                   shuffled queue
+        4  ██████████████████████████    ███████████████████████████
+        5  ████████████████████████████  ███████████████████████████
+        6  ████████████████              ███████████████
+        7  █                             ██
+
+    Turns to board  average  std dev  best  median  95% within  worst
+    your policy        4.89     0.80     4       5           6      7
+    shuffled queue     4.89     0.83     4       5           6      7
+
+    Boarded first   flights  share
+    your policy          25  35.2%
+    tie                  21  29.6%
+    shuffled queue       25  35.2%
+
+    Too close to call: luck could explain the difference in wins.
+    On average, your policy takes 100.0% of the shuffled queue's time.
+    A perfect policy would board this cabin in 4 turns.
+
+    """
+
+  with_tool(() => {
+    expect run_command("race - -n 71 --seed 18446744073709551615", input: seat_map)
+      == CommandResult { stdout: expected }
+  })
+}
+
+test "the shuffled queue can win a league of maps" with scenarios {
+  expected = """
+    League of 2 policies and a shuffled queue
+    12 passengers in 3 rows
+    37 flights, seed 4
+
+    Place  entrant         groups  average  std dev  best  median  95% within  worst
+        1  shuffled queue       1     6.54     0.89     5       6           8      8
+        2  b.txt                2     9.46     0.79     8       9          11     11
+        3  a.txt                3    12.00     0.00    12      12          12     12
+
+    Head to head    against  wins  ties  losses
+    shuffled queue  b.txt      35     2       0
+    shuffled queue  a.txt      37     0       0
+    b.txt           a.txt      37     0       0
+
+    Winner: shuffled queue
+    A perfect policy would board this cabin in 4 turns.
+
+    """
+
+  with_tool(() => {
+    write_file("a.txt", "1 1 | 1 1\n2 2 | 2 2\n3 3 | 3 3\n")
+    write_file("b.txt", "1 1 | 1 1\n1 1 | 1 1\n2 2 | 2 2\n")
+    expect run_command("league a.txt b.txt -n 37 --seed 4") == CommandResult { stdout: expected }
+  })
+}
+
+test "free-for-all draws its own shuffle, so it needn't tie with the shuffled queue"
+    with scenarios {
+  expected = """
+    League of 3 policies and a shuffled queue
+    15 passengers in 5 rows
+    71 flights, seed 6
+
+    Place  entrant          groups  average  std dev  best  median  95% within  worst
+        1  reverse-pyramid       5     4.06     0.55     3       4           5      5
+        2  outside-in            2     6.27     0.96     5       6           8      9
+        3  free-for-all          1     6.69     1.18     4       7           9     10
+        4  shuffled queue        1     6.73     1.10     5       7           9     10
+
+    Head to head     against         wins  ties  losses
+    reverse-pyramid  outside-in        70     1       0
+    reverse-pyramid  free-for-all      69     2       0
+    reverse-pyramid  shuffled queue    69     2       0
+    outside-in       free-for-all      36    21      14
+    outside-in       shuffled queue    34    20      17
+    free-for-all     shuffled queue    24    20      27
+
+    Winner: reverse-pyramid
+    A perfect policy would board this cabin in 3 turns.
+
+    """
+
+  with_tool(() => {
+    expect run_command(
+      "league outside-in reverse-pyramid free-for-all --rows 5 --seats 3 -n 71 --seed 6"
+    ) == CommandResult { stdout: expected }
+  })
+}
+
+test "resizing a map is refused before a cabin that's too large, or that differs" with scenarios {
+  with_tool(() => {
+    write_file("a.txt", "1 1 | 1 1\n2 2 | 2 2\n3 3 | 3 3\n")
+    write_file("short.txt", "1 1\n")
+    expect run_command("league steffen a.txt short.txt --rows 166667")
+      == refused("--rows and --seats are only for built-in policies")
+  })
+}
