@@ -5,11 +5,10 @@ import cli
 import io
 import system
 import ./built_in { BuiltIn, Shape }
-import ./cabin { max_passengers }
 import ./contest { FlightCount }
 import ./league_report
-import ./policy { Policy, Position }
-import ./quote { quoted }
+import ./policy { Policy, Position, max_map_bytes }
+import ./refusal { Refusal }
 import ./report
 import ./typed_count { TypedCount }
 
@@ -63,17 +62,10 @@ claim before cli.read<Command>(_, _, _, _, prints_help) { not prints_help }
 // A contest can't look up a title without looking for a file of that name.
 claim never uses built_in.find except [choose_built_in, show]
 
-// The user asked for something that can't be done.
-type Refusal { message: Text }
-
 const max_policies = 16
-const max_map_bytes = 32_000_000
-const map_limit: Text = "a seat map can have at most {max_map_bytes.with_commas()} bytes"
-const cabin_limit: Text = "a cabin can have at most {max_passengers.with_commas()} passengers"
-const no_such_policy = "no such file or built-in policy (see `boarding list`)"
 
 fn choose_shape(rows: TypedCount?, seats: TypedCount?) -> Shape {
-  Shape.or_default(rows?.value, seats?.value) else fail Refusal { message: cabin_limit }
+  Shape.or_default(rows?.value, seats?.value) else fail Refusal.cabin_too_large
 }
 
 // Returns none if the name isn't a built-in policy's title.
@@ -81,11 +73,7 @@ fn choose_built_in(source: cli.FileOrDash) -> BuiltIn? {
   claim if succeeds and result is not none { is_file(source) returned false }
 
   chosen = try built_in.find(source.text())
-  if is_file(source) {
-    advice = "use ./{chosen.title}, or rename the file"
-    fail Refusal { message: "{chosen.title}: both a built-in policy and a file ({advice})" }
-  }
-
+  if is_file(source) { fail Refusal.title_is_a_file(chosen.title) }
   chosen
 }
 
@@ -94,7 +82,7 @@ fn is_file(source: cli.FileOrDash) -> Bool {
   path = source.path() else return false
   found = io.stat(path) catch e {
     if e.reason is :invalid { return false }  // Links that form a loop lead to no file.
-    fail Refusal { message: "{e.unquoted()} (it could be a file as well as a built-in policy)" }
+    fail Refusal.title_may_be_a_file(e)
   }
 
   found is some(stat) and stat.kind != :folder
@@ -105,40 +93,28 @@ fn choose_policy(source: cli.FileOrDash, options: RaceOptions) -> Policy {
     return chosen.policy(choose_shape(options.rows, options.seats))
   }
 
-  from_file = parse_map(source, read_map(source, if_missing: no_such_policy))
+  from_file =
+    parse_map(source, read_map(source, if_missing: :no_such_file_or_built_in(source.text())))
   refuse_resizing(options)
   from_file
 }
 
 fn refuse_resizing(options: RaceOptions) {
-  if options.rows is not none or options.seats is not none {
-    fail Refusal { message: "--rows and --seats are only for built-in policies" }
-  }
+  if options.rows is not none or options.seats is not none { fail Refusal.size_with_map }
 }
 
-fn read_map(source: cli.FileOrDash, if_missing: Str) -> List<u8> {
+fn read_map(source: cli.FileOrDash, if_missing: Refusal) -> List<u8> {
   io.reader_or_stdin(source.path()).read_all(max_map_bytes) catch e {
-    message = match e.reason {
-      :missing => "{source.text()}: {if_missing}"
-      :too_large => "{policy_name(source)}: {map_limit}"
-      else => e.unquoted()
+    match e.reason {
+      :missing => fail if_missing
+      :too_large => fail Refusal.map_too_long(policy_name(source))
+      else => fail Refusal.unreadable(e)
     }
-
-    fail Refusal { message }
   }
 }
 
 fn parse_map(source: cli.FileOrDash, seat_map: [u8]) -> Policy {
-  policy.parse(seat_map) catch e {
-    problem = match e {
-      :bad_seat(line, word) =>
-        "line {line}: expected a group number such as 3, but found {quoted(word)}"
-      :no_passengers => "the seat map has no passengers"
-      :too_many_passengers => cabin_limit
-    }
-
-    fail Refusal { message: "{policy_name(source)}: {problem}" }
-  }
+  policy.parse(seat_map) catch e { fail Refusal.bad_map(policy_name(source), e) }
 }
 
 fn policy_name(source: cli.FileOrDash) -> Text {
@@ -173,7 +149,7 @@ fn choose_policies(sources: [cli.FileOrDash], options: RaceOptions) -> Lineup {
       continue
     }
 
-    seat_map = read_map(source, if_missing: no_such_policy)
+    seat_map = read_map(source, if_missing: :no_such_file_or_built_in(source.text()))
     (name, from_file) = (policy_name(source), parse_map(source, seat_map))
     if first_map is none {
       first_map = FirstMap { name, policy: from_file, position_of: policy.positions(seat_map) }
@@ -199,19 +175,17 @@ fn FirstMap.admit(self, entry: Entry) -> Policy {
     :built_in(chosen) => chosen.fitted_to(@policy, @position_of)
     :map(name, from_file) => {
       row = from_file.cabin.first_different_row(@policy.cabin) else return from_file
-      fail Refusal { message: "{name}: not the same cabin as {@name}: row {row + 1} differs" }
+      fail Refusal.other_cabin(name, @name, row)
     }
   }
 }
 
 fn league(sources: [cli.FileOrDash], options: RaceOptions) -> Text {
-  if not 2 <= sources.size <= max_policies {
-    fail Refusal { message: "a league takes 2 to {max_policies} policies" }
-  }
+  if not 2 <= sources.size <= max_policies { fail Refusal.league_size(max_policies) }
 
   for at, source in sources {
     if sources[..at].any(earlier => earlier.text() == source.text()) {
-      fail Refusal { message: "{policy_name(source)}: entered twice" }
+      fail Refusal.entered_twice(policy_name(source))
     }
   }
 
@@ -222,15 +196,12 @@ fn league(sources: [cli.FileOrDash], options: RaceOptions) -> Text {
 }
 
 fn show(name: Str, options: ShowOptions) -> List<u8> {
-  chosen = built_in.find(name)
-    else fail Refusal { message: "{name}: no such built-in policy (see `boarding list`)" }
+  chosen = built_in.find(name) else fail Refusal.no_such_built_in(name)
 
   source = options.cabin
     else return chosen.seat_map(choose_shape(options.rows, options.seats)).into_bytes()
 
-  if options.rows is not none or options.seats is not none {
-    fail Refusal { message: "--rows and --seats can't be used with --cabin" }
-  }
+  if options.rows is not none or options.seats is not none { fail Refusal.size_with_cabin_option }
 
   show_fitted(chosen, source)
 }
@@ -239,13 +210,11 @@ fn show_fitted(chosen: BuiltIn, source: cli.FileOrDash) -> List<u8> {
   // It's never too long to race, though padding can make it far longer than the map that's read.
   claim if succeeds { result.size <= 32_000_000 }
 
-  seat_map = read_map(source, if_missing: "no such file")
+  seat_map = read_map(source, if_missing: :no_such_file(source.text()))
   name = system.raw_name_bytes(policy_name(source))
   map = parse_map(source, seat_map)
   chosen.fitted_map(name, seat_map, map, max_map_bytes) catch policy.TooLong(_) {
-    fail Refusal {
-      message: "{policy_name(source)}: {map_limit}, and the fitted one would have more",
-    }
+    fail Refusal.fitted_map_too_long(policy_name(source))
   }
 }
 
@@ -276,7 +245,7 @@ fn main() -> u8 {
   }
 
   output = run(command) catch e {
-    return io.report(2, "boarding: {system.unquoted_line(e.message)}")
+    return io.report(2, "boarding: {system.unquoted_line(e.message())}")
   }
 
   print(output)

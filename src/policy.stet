@@ -40,6 +40,9 @@ pub fn Policy.with_groups(self, take group_of: List<Group>) -> Policy {
   Policy { cabin: @cabin, group_of }
 }
 
+// Every byte counts toward this, including comments and blank lines.
+pub const max_map_bytes = 32_000_000
+
 pub type MapError = bad_seat(line_number: Int, word: List<u8>) | no_passengers | too_many_passengers
 
 const byte_order_mark: [u8] = [0xEF, 0xBB, 0xBF]
