@@ -1,7 +1,8 @@
 // The policies that come with the program. Each fits a full single-aisle cabin of any shape, or
 // the cabin of a seat map.
 import ./cabin { max_passengers }
-import ./policy { Group, Policy, Position }
+import ./policy { Group, Policy }
+import ./seat_map { Position, positions, redraw, seat_width }
 
 pub type Count = Int where it >= 1
 
@@ -87,7 +88,7 @@ const order_comment = "# The front row is first. The lowest group boards first.\
 // Writes the policy as a file would have it, for the user to read or edit.
 pub fn BuiltIn.seat_map(self, shape: Shape) -> Text {
   rows = @groups_by_row(shape)
-  width = policy.seat_width(rows.flat_map(groups => groups))
+  width = seat_width(rows.flat_map(groups => groups))
   var text = @title_comment() + order_comment
   for groups in rows {
     var cells = groups.map(group => "{group}".pad_start(width))
@@ -98,8 +99,8 @@ pub fn BuiltIn.seat_map(self, shape: Shape) -> Text {
   text
 }
 
-// Writes the policy on the cabin of a seat map, which `policy.parse` has read as `map`. The result
-// is bytes, since a file's name needn't be UTF-8.
+// Writes the policy on the cabin of a seat map, which `seat_map.parse` has read as `map`. The
+// result is bytes, since a file's name needn't be UTF-8.
 pub fn BuiltIn.fitted_map(
   self,
   map_name: [u8],
@@ -110,8 +111,8 @@ pub fn BuiltIn.fitted_map(
   claim if succeeds { result.size <= max_bytes }
 
   heading = concat([@title_comment(), "# Fitted to ", on_one_line(map_name), "\n", order_comment])
-  fitted = @fitted_to(map, policy.positions(seat_map))
-  concat([heading, policy.redraw(seat_map, fitted.group_of, max_bytes - heading.size)])
+  fitted = @fitted_to(map, positions(seat_map))
+  concat([heading, redraw(seat_map, fitted.group_of, max_bytes - heading.size)])
 }
 
 // A line break would end a comment, and what follows it would be read as a row.

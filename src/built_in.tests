@@ -1,5 +1,5 @@
 import ./contest
-import ./policy { parse, positions }
+import ./seat_map { TooLong, parse }
 
 const four_rows = Shape { rows: 4, seats_per_row: 4 }
 
@@ -97,5 +97,5 @@ test "no name changes how a fitted map reads" (start: List<u8>, end: List<u8>) {
 test "a fitted map's comments count toward its limit" (built_in: BuiltIn, name: List<u8>) {
   whole = show_fitted(built_in, name, "0|.\n0")
   expect show_fitted(built_in, name, "0|.\n0", whole.size) == whole
-  expect show_fitted(built_in, name, "0|.\n0", each(0, whole.size - 1)) fails policy.TooLong {}
+  expect show_fitted(built_in, name, "0|.\n0", each(0, whole.size - 1)) fails TooLong {}
 }

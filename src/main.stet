@@ -7,9 +7,10 @@ import system
 import ./built_in { BuiltIn, Shape }
 import ./contest { FlightCount }
 import ./league_report
-import ./policy { Policy, Position, max_map_bytes }
+import ./policy { Policy }
 import ./refusal { Refusal }
 import ./report
+import ./seat_map { Position, TooLong, max_map_bytes, parse, positions }
 import ./typed_count { TypedCount }
 
 // Races a boarding policy against a completely shuffled queue, or ranks several in a league.
@@ -114,7 +115,7 @@ fn read_map(source: cli.FileOrDash, if_missing: Refusal) -> List<u8> {
 }
 
 fn parse_map(source: cli.FileOrDash, seat_map: [u8]) -> Policy {
-  policy.parse(seat_map) catch e { fail Refusal.bad_map(policy_name(source), e) }
+  parse(seat_map) catch e { fail Refusal.bad_map(policy_name(source), e) }
 }
 
 fn policy_name(source: cli.FileOrDash) -> Text {
@@ -152,7 +153,7 @@ fn choose_policies(sources: [cli.FileOrDash], options: RaceOptions) -> Lineup {
     seat_map = read_map(source, if_missing: :no_such_file_or_built_in(source.text()))
     (name, from_file) = (policy_name(source), parse_map(source, seat_map))
     if first_map is none {
-      first_map = FirstMap { name, policy: from_file, position_of: policy.positions(seat_map) }
+      first_map = FirstMap { name, policy: from_file, position_of: positions(seat_map) }
     }
 
     entries.push(:map(name, from_file))
@@ -213,7 +214,7 @@ fn show_fitted(chosen: BuiltIn, source: cli.FileOrDash) -> List<u8> {
   seat_map = read_map(source, if_missing: :no_such_file(source.text()))
   name = system.raw_name_bytes(policy_name(source))
   map = parse_map(source, seat_map)
-  chosen.fitted_map(name, seat_map, map, max_map_bytes) catch policy.TooLong(_) {
+  chosen.fitted_map(name, seat_map, map, max_map_bytes) catch TooLong(_) {
     fail Refusal.fitted_map_too_long(policy_name(source))
   }
 }

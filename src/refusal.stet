@@ -1,8 +1,8 @@
 // Why a command can't be carried out, and the words that tell the user so.
 import io
 import ./cabin { Row, max_passengers }
-import ./policy { MapError, max_map_bytes }
 import ./quote { quoted }
+import ./seat_map { MapError, max_map_bytes }
 
 pub type Refusal =
   // A name that was typed
