@@ -2,7 +2,7 @@
 // the cabin of a seat map.
 import ./cabin { max_passengers }
 import ./policy { Group, Policy }
-import ./seat_map { Position, positions, redraw, seat_width }
+import ./seat_map { Position, SeatMap, seat_width }
 
 pub type Count = Int where it >= 1
 
@@ -69,16 +69,22 @@ fn BuiltIn.groups_by_row(self, shape: Shape) -> List<List<Group>> {
 
 pub fn BuiltIn.policy(self, shape: Shape) -> Policy { Policy(@groups_by_row(shape)) }
 
-// Gives each of a map's passengers the group that their seat would have in a full cabin, with as
-// many rows as the map, and each as wide as their own.
-pub fn BuiltIn.fitted_to(self, map: Policy, position_of: [Position]) -> Policy {
-  require position_of.size == map.group_of.size
-  claim result.cabin == map.cabin
+// Fits each of these policies to the map. A passenger gets the group that their seat would have in
+// a full cabin, with as many rows as the map, and each as wide as their own. It takes them all at
+// once so that the passengers' positions, which are slow to find in a long map, are found once at
+// most.
+pub fn fitted_to(built_ins: [BuiltIn], map: SeatMap) -> List<Policy> {
+  claim result.size == built_ins.size
+  claim every fitted in result { fitted.cabin == map.policy.cabin }
 
-  map.with_groups(List.filled_by(position_of.size, passenger => {
+  if built_ins.is_empty() { return [] }
+
+  cabin = map.policy.cabin
+  position_of = map.positions()
+  built_ins.map(chosen => map.policy.with_groups(List.filled_by(position_of.size, passenger => {
     Position { seat, seats_in_row } = position_of[passenger]
-    @group(map.cabin.row_count, seats_in_row, map.cabin.row_of[passenger], seat)
-  }))
+    chosen.group(cabin.row_count, seats_in_row, cabin.row_of[passenger], seat)
+  })))
 }
 
 fn BuiltIn.title_comment(self) -> Text { "# {@title}: {@description}\n" }
@@ -99,20 +105,13 @@ pub fn BuiltIn.seat_map(self, shape: Shape) -> Text {
   text
 }
 
-// Writes the policy on the cabin of a seat map, which `seat_map.parse` has read as `map`. The
-// result is bytes, since a file's name needn't be UTF-8.
-pub fn BuiltIn.fitted_map(
-  self,
-  map_name: [u8],
-  seat_map: [u8],
-  map: Policy,
-  max_bytes: Size,
-) -> List<u8> {
+// Writes the policy on a map's cabin. The result is bytes, since a file's name needn't be UTF-8.
+pub fn BuiltIn.fitted_map(self, map_name: [u8], map: SeatMap, max_bytes: Size) -> List<u8> {
   claim if succeeds { result.size <= max_bytes }
 
   heading = concat([@title_comment(), "# Fitted to ", on_one_line(map_name), "\n", order_comment])
-  fitted = @fitted_to(map, positions(seat_map))
-  concat([heading, redraw(seat_map, fitted.group_of, max_bytes - heading.size)])
+  fitted = fitted_to([self], map)[0]
+  concat([heading, map.redraw(fitted.group_of, max_bytes - heading.size)])
 }
 
 // A line break would end a comment, and what follows it would be read as a row.

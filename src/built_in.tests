@@ -1,5 +1,7 @@
 import ./contest
-import ./seat_map { TooLong, parse }
+import ./seat_map { TooLong }
+
+fn parse(seat_map: [u8]) -> Policy { SeatMap(seat_map).policy }
 
 const four_rows = Shape { rows: 4, seats_per_row: 4 }
 
@@ -44,7 +46,7 @@ test "a seat map reads back as the same policy" (built_in: BuiltIn, rows: Few, s
 }
 
 fn fit(built_in: BuiltIn, seat_map: Str) -> Policy {
-  built_in.fitted_to(parse(seat_map), positions(seat_map))
+  fitted_to([built_in], SeatMap(seat_map.bytes))[0]
 }
 
 fn show_fitted(
@@ -53,7 +55,7 @@ fn show_fitted(
   seat_map: Str,
   max_bytes: Size = 32_000_000,
 ) -> List<u8> {
-  built_in.fitted_map(name, seat_map, parse(seat_map), max_bytes)
+  built_in.fitted_map(name, SeatMap(seat_map.bytes), max_bytes)
 }
 
 test "empty rows and seats count in fitting a policy to a map, and bars don't" {

@@ -10,7 +10,7 @@ import ./league_report
 import ./policy { Policy }
 import ./refusal { Refusal }
 import ./report
-import ./seat_map { Position, TooLong, max_map_bytes, parse, positions }
+import ./seat_map { SeatMap, TooLong, max_map_bytes }
 import ./typed_count { TypedCount }
 
 // Races a boarding policy against a completely shuffled queue, or ranks several in a league.
@@ -89,33 +89,20 @@ fn is_file(source: cli.FileOrDash) -> Bool {
   found is some(stat) and stat.kind != :folder
 }
 
-fn choose_policy(source: cli.FileOrDash, options: RaceOptions) -> Policy {
-  if choose_built_in(source) is some(chosen) {
-    return chosen.policy(choose_shape(options.rows, options.seats))
-  }
-
-  from_file =
-    parse_map(source, read_map(source, if_missing: :no_such_file_or_built_in(source.text())))
-  refuse_resizing(options)
-  from_file
-}
-
 fn refuse_resizing(options: RaceOptions) {
   if options.rows is not none or options.seats is not none { fail Refusal.size_with_map }
 }
 
-fn read_map(source: cli.FileOrDash, if_missing: Refusal) -> List<u8> {
-  io.reader_or_stdin(source.path()).read_all(max_map_bytes) catch e {
+fn read_map(source: cli.FileOrDash, if_missing: Refusal) -> SeatMap {
+  bytes = io.reader_or_stdin(source.path()).read_all(max_map_bytes) catch e {
     match e.reason {
       :missing => fail if_missing
       :too_large => fail Refusal.map_too_long(policy_name(source))
       else => fail Refusal.unreadable(e)
     }
   }
-}
 
-fn parse_map(source: cli.FileOrDash, seat_map: [u8]) -> Policy {
-  parse(seat_map) catch e { fail Refusal.bad_map(policy_name(source), e) }
+  SeatMap(bytes) catch e { fail Refusal.bad_map(policy_name(source), e) }
 }
 
 fn policy_name(source: cli.FileOrDash) -> Text {
@@ -127,58 +114,69 @@ fn choose_seed(options: RaceOptions) -> u64 {
 }
 
 fn race(source: cli.FileOrDash, options: RaceOptions) -> Text {
-  chosen = choose_policy(source, options)
+  chosen = choose_policies([source], options).policies[0]
   seed = choose_seed(options)
   report.render(policy_name(source), chosen, seed, contest.race(chosen, options.flights, seed))
 }
 
-// One of a league's policies, before its cabin is settled.
-type Entry = built_in(BuiltIn) | map(name: Text, Policy)
-
-// The seat map that gives a league its cabin.
-type FirstMap { name: Text, policy: Policy, position_of: List<Position> }
-
-// A league's policies, all for one cabin. If any were fitted to a map, `fitted_to` is its name.
+// A contest's policies, all for one cabin. If any were fitted to a map, `fitted_to` is its name.
 type Lineup { policies: List<Policy>, fitted_to: Text? = none }
+
+// A seat map, and where it is among the sources. The first gives the contest its cabin, and of the
+// later ones only the policies are kept.
+type FirstMap { at: Size, map: SeatMap }
+type LaterMap { at: Size, policy: Policy }
 
 // Every map is read before any cabin is refused.
 fn choose_policies(sources: [cli.FileOrDash], options: RaceOptions) -> Lineup {
-  var entries = List<Entry>(), first_map: FirstMap? = none
-  for source in sources {
+  var built_ins = List<BuiltIn>(), first_map: FirstMap? = none, later_maps = List<LaterMap>()
+  for at, source in sources {
     if choose_built_in(source) is some(chosen) {
-      entries.push(:built_in(chosen))
+      built_ins.push(chosen)
       continue
     }
 
-    seat_map = read_map(source, if_missing: :no_such_file_or_built_in(source.text()))
-    (name, from_file) = (policy_name(source), parse_map(source, seat_map))
+    map = read_map(source, if_missing: :no_such_file_or_built_in(source.text()))
     if first_map is none {
-      first_map = FirstMap { name, policy: from_file, position_of: positions(seat_map) }
+      first_map = FirstMap { at, map }
+    } else {
+      later_maps.push(LaterMap { at, policy: map.into_policy() })
     }
-
-    entries.push(:map(name, from_file))
   }
 
-  first = first_map
-    else return Lineup { policies: sources.map(source => choose_policy(source, options)) }
+  first = take first_map else {
+    shape = choose_shape(options.rows, options.seats)
+    return Lineup { policies: built_ins.map(chosen => chosen.policy(shape)) }
+  }
 
   refuse_resizing(options)
   Lineup {
-    policies: entries.map(entry => first.admit(entry)),
-    fitted_to: if entries.any(entry => entry is :built_in(_)) { first.name } else { none },
+    fitted_to: if built_ins.is_empty() { none } else { policy_name(sources[first.at]) },
+    policies: on_first_map(sources, built_ins, first, later_maps),
   }
 }
 
-fn FirstMap.admit(self, entry: Entry) -> Policy {
-  claim if succeeds { result.cabin == @policy.cabin }
+// Returns the policies in the order that they were typed.
+fn on_first_map(
+  sources: [cli.FileOrDash],
+  built_ins: [BuiltIn],
+  take first: FirstMap,
+  take later_maps: List<LaterMap>,
+) -> List<Policy> {
+  claim if succeeds {
+    every policy in result { policy.cabin == (old first).map.policy.cabin }
+  }
 
-  match entry {
-    :built_in(chosen) => chosen.fitted_to(@policy, @position_of)
-    :map(name, from_file) => {
-      row = from_file.cabin.first_different_row(@policy.cabin) else return from_file
-      fail Refusal.other_cabin(name, @name, row)
+  for LaterMap { at, policy } in later_maps {
+    if policy.cabin.first_different_row(first.map.policy.cabin) is some(row) {
+      fail Refusal.other_cabin(policy_name(sources[at]), policy_name(sources[first.at]), row)
     }
   }
+
+  var policies = built_in.fitted_to(built_ins, first.map)
+  policies.insert(first.at, first.map.into_policy())
+  for later in take later_maps { policies.insert(later.at, later.policy) }
+  policies
 }
 
 fn league(sources: [cli.FileOrDash], options: RaceOptions) -> Text {
@@ -211,10 +209,9 @@ fn show_fitted(chosen: BuiltIn, source: cli.FileOrDash) -> List<u8> {
   // It's never too long to race, though padding can make it far longer than the map that's read.
   claim if succeeds { result.size <= 32_000_000 }
 
-  seat_map = read_map(source, if_missing: :no_such_file(source.text()))
+  map = read_map(source, if_missing: :no_such_file(source.text()))
   name = system.raw_name_bytes(policy_name(source))
-  map = parse_map(source, seat_map)
-  chosen.fitted_map(name, seat_map, map, max_map_bytes) catch TooLong(_) {
+  chosen.fitted_map(name, map, max_map_bytes) catch TooLong(_) {
     fail Refusal.fitted_map_too_long(policy_name(source))
   }
 }

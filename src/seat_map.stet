@@ -18,10 +18,22 @@ const empty_seat: [u8] = ['.']
 const bar: [u8] = ['|']
 const line_ends = ascii_set("\r\n")
 
-// Reads a seat map. It takes bytes, so that a comment can be in any encoding.
-pub fn parse(seat_map: [u8]) -> Policy {
+// A map that has been read and accepted. It keeps its bytes, since a policy doesn't say where the
+// bars and empty seats are.
+pub type SeatMap { bytes: List<u8>, pub readonly policy: Policy }
+
+// It takes bytes, so that a comment can be in any encoding.
+pub fn SeatMap.new(take bytes: List<u8>) -> SeatMap {
+  policy = parse(bytes)
+  SeatMap { bytes, policy }
+}
+
+// Frees the bytes, which a contest has no use for.
+pub fn SeatMap.into_policy(take self) -> Policy { take @policy }
+
+fn parse(bytes: [u8]) -> Policy {
   var policy = Policy([]), is_too_large = false
-  each_row(seat_map, (seats, line_number) => {
+  each_row(bytes, (seats, line_number) => {
     match parse_row(seats, line_number, room: max_passengers - policy.group_of.size) {
       some(groups) => policy.add_row(groups)
       none => is_too_large = true  // Read on, since a bad word is reported first.
@@ -36,10 +48,10 @@ pub fn parse(seat_map: [u8]) -> Policy {
 // Where a passenger sits in their row. Seats count from 0 at the left, and include the empty ones.
 pub data Position { seat: Int, seats_in_row: Int } where 0 <= seat < seats_in_row
 
-// Returns each passenger's position, in a seat map that `parse` has accepted.
-pub fn positions(seat_map: [u8]) -> List<Position> {
+// Returns each passenger's position. That reads the map again, since only fitting needs them.
+pub fn SeatMap.positions(self) -> List<Position> {
   var position_of = List<Position>()
-  each_row(seat_map, (seats, _) => {
+  each_row(@bytes, (seats, _) => {
     var taken = List<Int>(), seats_in_row = 0
     each_seat(seats, word => {
       if word != empty_seat { taken.push(seats_in_row) }
@@ -54,14 +66,15 @@ pub fn positions(seat_map: [u8]) -> List<Position> {
 
 pub type TooLong {}
 
-// Writes the rows of a seat map that `parse` has accepted, with other groups for its passengers.
-// Its seats and bars stay as they are, one space apart, and its comments and blank lines go.
-pub fn redraw(seat_map: [u8], group_of: [Group], max_bytes: Int) -> Text {
+// Writes the map's rows with other groups for its passengers. Its seats and bars stay as they are,
+// one space apart, and its comments and blank lines go.
+pub fn SeatMap.redraw(self, group_of: [Group], max_bytes: Int) -> Text {
+  require group_of.size == @policy.group_of.size
   claim if succeeds { result.size <= max_bytes }
 
   width = seat_width(group_of)
   var text = "", passenger = 0
-  each_row(seat_map, (seats, _) => {
+  each_row(@bytes, (seats, _) => {
     var is_first = true
     each_mark(seats, mark => {
       if not is_first { text.push(' ') }
@@ -92,8 +105,8 @@ pub fn seat_width(groups: [Group]) -> Size {
 }
 
 // Visits each line that has a row, without its comment, and with its number.
-fn each_row<E>(seat_map: [u8], visit: fn([u8], Int) fails E) {
-  var unread = seat_map.strip_prefix(byte_order_mark) else seat_map, line_number = 0
+fn each_row<E>(bytes: [u8], visit: fn([u8], Int) fails E) {
+  var unread = bytes.strip_prefix(byte_order_mark) else bytes, line_number = 0
   while not unread.is_empty() {
     (line, rest) = cut_line(unread)
     unread = rest

@@ -94,12 +94,16 @@ test "how a map is laid out never changes where people sit" (lines: List<Line>, 
     }
   }
 
-  expect positions(write_map(lines, end)) == expected
+  if expected.is_empty() {
+    expect SeatMap(write_map(lines, end)) fails :no_passengers
+  } else {
+    expect SeatMap(write_map(lines, end)).positions() == expected
+  }
 }
 
 test "a redrawn map keeps every bar, and pads only its seats" {
   seat_map = concat([byte_order_mark, "|7||.|  # 1 | 2\r\n\u{c}\n ||\r007\t.\u{c}12345"])
-  expect redraw(seat_map, [10, 9, 0], max_bytes: 100) == "| 10 | |  . |\n| |\n 9  .  0\n"
+  expect SeatMap(seat_map).redraw([10, 9, 0], max_bytes: 100) == "| 10 | |  . |\n| |\n 9  .  0\n"
 }
 
 test "however a map is laid out, redrawing it changes only its groups" (
@@ -124,10 +128,10 @@ test "however a map is laid out, redrawing it changes only its groups" (
     expected.add("{cells.join(" ")}\n")
   }
 
-  seat_map = write_map(lines, end)
-  expect redraw(seat_map, groups, max_bytes: expected.size) == expected
-  expect redraw(seat_map, groups, max_bytes: expected.size - 1) fails TooLong {}
-  expect parse(expected) == parse(seat_map).with_groups(groups)
+  map = SeatMap(write_map(lines, end))
+  expect map.redraw(groups, max_bytes: expected.size) == expected
+  expect map.redraw(groups, max_bytes: expected.size - 1) fails TooLong {}
+  expect parse(expected) == map.policy.with_groups(groups)
 }
 
 test "however a map is laid out, a mistake is found on its line" (lines: List<Line>, end: LineEnd) {
