@@ -2,11 +2,11 @@
 // the cabin of a seat map.
 import ./cabin { max_passengers }
 import ./policy { Group, Policy }
-import ./seat_map { Position, SeatMap, seat_width }
+import ./seat_map { Position, SeatMap }
 
 pub type Count = Int where it >= 1
 
-pub type Shape { rows: Count, seats_per_row: Count }
+pub type Shape { pub readonly rows: Count, pub readonly seats_per_row: Count }
   // A built-in cabin is only built from a Shape, so one that's too large is never started.
   claim @rows * @seats_per_row <= max_passengers
 
@@ -20,7 +20,7 @@ pub fn Shape.or_default(rows: Count?, seats_per_row: Count?) -> Shape? {
 }
 
 // The aisle is in the middle. If a row has an odd number of seats, the extra one is on the right.
-fn seats_on_left(seats_in_row: Int) -> Int { seats_in_row / 2 }
+pub fn seats_on_left(seats_in_row: Int) -> Int { seats_in_row / 2 }
 
 const zones = 4
 
@@ -57,7 +57,7 @@ fn BuiltIn.group(self, rows: Int, seats_in_row: Int, row: Int, seat: Int) -> Gro
   }
 }
 
-fn BuiltIn.groups_by_row(self, shape: Shape) -> List<List<Group>> {
+pub fn BuiltIn.groups_by_row(self, shape: Shape) -> List<List<Group>> {
   List.filled_by(
     shape.rows,
     row => List.filled_by(
@@ -85,46 +85,6 @@ pub fn fitted_to(built_ins: [BuiltIn], map: SeatMap) -> List<Policy> {
     Position { seat, seats_in_row } = position_of[passenger]
     chosen.group(cabin.row_count, seats_in_row, cabin.row_of[passenger], seat)
   })))
-}
-
-fn BuiltIn.title_comment(self) -> Text { "# {@title}: {@description}\n" }
-
-const order_comment = "# The front row is first. The lowest group boards first.\n"
-
-// Writes the policy as a file would have it, for the user to read or edit.
-pub fn BuiltIn.seat_map(self, shape: Shape) -> Text {
-  rows = @groups_by_row(shape)
-  width = seat_width(rows.flat_map(groups => groups))
-  var text = @title_comment() + order_comment
-  for groups in rows {
-    var cells = groups.map(group => "{group}".pad_start(width))
-    cells.insert(seats_on_left(shape.seats_per_row), "|")
-    text.add("{cells.join(" ")}\n")
-  }
-
-  text
-}
-
-// Writes the policy on a map's cabin. The result is bytes, since a file's name needn't be UTF-8.
-pub fn BuiltIn.fitted_map(self, map_name: [u8], map: SeatMap, max_bytes: Size) -> List<u8> {
-  claim if succeeds { result.size <= max_bytes }
-
-  heading = concat([@title_comment(), "# Fitted to ", on_one_line(map_name), "\n", order_comment])
-  fitted = fitted_to([self], map)[0]
-  concat([heading, map.redraw(fitted.group_of, max_bytes - heading.size)])
-}
-
-// A line break would end a comment, and what follows it would be read as a row.
-fn on_one_line(name: [u8]) -> List<u8> {
-  claim not result.has('\n') and not result.has('\r')
-  claim if not name.has('\n') and not name.has('\r') { result == name }
-
-  var line = List<u8>()
-  for byte in name {
-    if byte is '\n' | '\r' { line.extend("\u{fffd}") } else { line.push(byte) }
-  }
-
-  line
 }
 
 // Returns a line for each built-in policy, with its title and what it does.

@@ -1,7 +1,5 @@
 import ./contest
-import ./seat_map { TooLong }
-
-fn parse(seat_map: [u8]) -> Policy { SeatMap(seat_map).policy }
+import ./shown_map
 
 const four_rows = Shape { rows: 4, seats_per_row: 4 }
 
@@ -40,22 +38,8 @@ test "each policy is found by its title" (built_in: BuiltIn) {
   expect find(built_in.title) == built_in
 }
 
-test "a seat map reads back as the same policy" (built_in: BuiltIn, rows: Few, seats_per_row: Few) {
-  shape = Shape { rows, seats_per_row }
-  expect parse(built_in.seat_map(shape)) == built_in.policy(shape)
-}
-
 fn fit(built_in: BuiltIn, seat_map: Str) -> Policy {
   fitted_to([built_in], SeatMap(seat_map.bytes))[0]
-}
-
-fn show_fitted(
-  built_in: BuiltIn,
-  name: [u8],
-  seat_map: Str,
-  max_bytes: Size = 32_000_000,
-) -> List<u8> {
-  built_in.fitted_map(name, SeatMap(seat_map.bytes), max_bytes)
 }
 
 test "empty rows and seats count in fitting a policy to a map, and bars don't" {
@@ -71,7 +55,7 @@ test "a fitted seat has the group that's shown for it" (built_in: BuiltIn, rows:
 
   var seat_map = "", fitted_map = ""
   for row, seats in rows {
-    shown = built_in.seat_map(Shape { rows: rows.size, seats_per_row: seats.size })
+    shown = shown_map.full(built_in, Shape { rows: rows.size, seats_per_row: seats.size })
     groups = shown.lines()[row + 2].words().filter(word => word != "|")
     for seat, is_taken in seats {
       seat_map.add(if is_taken { "0 " } else { ". " })
@@ -82,22 +66,13 @@ test "a fitted seat has the group that's shown for it" (built_in: BuiltIn, rows:
     fitted_map.add("\n")
   }
 
-  expect fit(built_in, seat_map) == parse(fitted_map)
-  expect parse(show_fitted(built_in, "mine", seat_map)) == parse(fitted_map)
+  expected = SeatMap(fitted_map.bytes).policy
+  expect fit(built_in, seat_map) == expected
+  expect SeatMap(shown_map.fitted(built_in, "mine", SeatMap(seat_map.bytes), 32_000_000)).policy
+    == expected
 }
 
 test "a policy fits a map whose rows times seats are over a million" {
   seat_map = "1 {". ".repeat(1998)}1\n{".\n".repeat(1999)}"
   expect fit(:steffen, seat_map).group_of == [4000, 3000]
-}
-
-test "no name changes how a fitted map reads" (start: List<u8>, end: List<u8>) {
-  name = concat([start, each("", "\n", "\r", "\r\n"), "7 7 7", end])
-  expect parse(show_fitted(:outside_in, name, "0 0")) == Policy([[1, 1]])
-}
-
-test "a fitted map's comments count toward its limit" (built_in: BuiltIn, name: List<u8>) {
-  whole = show_fitted(built_in, name, "0|.\n0")
-  expect show_fitted(built_in, name, "0|.\n0", whole.size) == whole
-  expect show_fitted(built_in, name, "0|.\n0", each(0, whole.size - 1)) fails TooLong {}
 }

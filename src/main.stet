@@ -11,6 +11,7 @@ import ./policy { Policy }
 import ./refusal { Refusal }
 import ./report
 import ./seat_map { SeatMap, TooLong, max_map_bytes }
+import ./shown_map
 import ./typed_count { TypedCount }
 
 // Races a boarding policy against a completely shuffled queue, or ranks several in a league.
@@ -198,7 +199,7 @@ fn show(name: Str, options: ShowOptions) -> List<u8> {
   chosen = built_in.find(name) else fail Refusal.no_such_built_in(name)
 
   source = options.cabin
-    else return chosen.seat_map(choose_shape(options.rows, options.seats)).into_bytes()
+    else return shown_map.full(chosen, choose_shape(options.rows, options.seats)).into_bytes()
 
   if options.rows is not none or options.seats is not none { fail Refusal.size_with_cabin_option }
 
@@ -211,7 +212,7 @@ fn show_fitted(chosen: BuiltIn, source: cli.FileOrDash) -> List<u8> {
 
   map = read_map(source, if_missing: :no_such_file(source.text()))
   name = system.raw_name_bytes(policy_name(source))
-  chosen.fitted_map(name, map, max_map_bytes) catch TooLong(_) {
+  shown_map.fitted(chosen, name, map, max_map_bytes) catch TooLong(_) {
     fail Refusal.fitted_map_too_long(policy_name(source))
   }
 }

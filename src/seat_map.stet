@@ -64,6 +64,19 @@ pub fn SeatMap.positions(self) -> List<Position> {
   position_of
 }
 
+// Writes a full cabin's rows, each with a bar after its first `seats_on_left` seats.
+pub fn draw(rows: [List<Group>], seats_on_left: Int) -> Text {
+  width = seat_width(rows.flat_map(groups => groups))
+  var text = ""
+  for groups in rows {
+    var cells = groups.map(group => "{group}".pad_start(width))
+    cells.insert(seats_on_left, "|")
+    text.add("{cells.join(" ")}\n")
+  }
+
+  text
+}
+
 pub type TooLong {}
 
 // Writes the map's rows with other groups for its passengers. Its seats and bars stay as they are,
@@ -100,9 +113,7 @@ pub fn SeatMap.redraw(self, group_of: [Group], max_bytes: Int) -> Text {
 }
 
 // A written map's seats are all as wide as its largest group.
-pub fn seat_width(groups: [Group]) -> Size {
-  "{groups.max() else panic("a map has a passenger")}".size
-}
+fn seat_width(groups: [Group]) -> Size { "{groups.max() else panic("a map has a passenger")}".size }
 
 // Visits each line that has a row, without its comment, and with its number.
 fn each_row<E>(bytes: [u8], visit: fn([u8], Int) fails E) {
