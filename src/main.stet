@@ -6,6 +6,7 @@ import io
 import system
 import ./built_in { BuiltIn, Shape }
 import ./contest { FlightCount }
+import ./input { Source, name_of }
 import ./league_report
 import ./policy { Policy }
 import ./refusal { Refusal }
@@ -62,7 +63,7 @@ claim never uses Stdout except [io.with_stdout, cli.read]
 claim before cli.read<Command>(_, _, _, _, prints_help) { not prints_help }
 
 // A contest can't look up a title without looking for a file of that name.
-claim never uses built_in.find except [choose_built_in, show]
+claim never uses built_in.find except [input.find_built_in, show]
 
 const max_policies = 16
 
@@ -70,54 +71,18 @@ fn choose_shape(rows: TypedCount?, seats: TypedCount?) -> Shape {
   Shape.or_default(rows?.value, seats?.value) else fail Refusal.cabin_too_large
 }
 
-// Returns none if the name isn't a built-in policy's title.
-fn choose_built_in(source: cli.FileOrDash) -> BuiltIn? {
-  claim if succeeds and result is not none { is_file(source) returned false }
-
-  chosen = try built_in.find(source.text())
-  if is_file(source) { fail Refusal.title_is_a_file(chosen.title) }
-  chosen
-}
-
-// Follows links. A pipe or a device counts, since a map can be read from one.
-fn is_file(source: cli.FileOrDash) -> Bool {
-  path = source.path() else return false
-  found = io.stat(path) catch e {
-    if e.reason is :invalid { return false }  // Links that form a loop lead to no file.
-    fail Refusal.title_may_be_a_file(e)
-  }
-
-  found is some(stat) and stat.kind != :folder
-}
-
 fn refuse_resizing(options: RaceOptions) {
   if options.rows is not none or options.seats is not none { fail Refusal.size_with_map }
-}
-
-fn read_map(source: cli.FileOrDash, if_missing: Refusal) -> SeatMap {
-  bytes = io.reader_or_stdin(source.path()).read_all(max_map_bytes) catch e {
-    match e.reason {
-      :missing => fail if_missing
-      :too_large => fail Refusal.map_too_long(policy_name(source))
-      else => fail Refusal.unreadable(e)
-    }
-  }
-
-  SeatMap(bytes) catch e { fail Refusal.bad_map(policy_name(source), e) }
-}
-
-fn policy_name(source: cli.FileOrDash) -> Text {
-  if source.file() is none { "standard input" } else { source.text() }
 }
 
 fn choose_seed(options: RaceOptions) -> u64 {
   options.seed else u64(Random.below(1_000_000_000))  // This is short enough to type.
 }
 
-fn race(source: cli.FileOrDash, options: RaceOptions) -> Text {
+fn race(source: Source, options: RaceOptions) -> Text {
   chosen = choose_policies([source], options).policies[0]
   seed = choose_seed(options)
-  report.render(policy_name(source), chosen, seed, contest.race(chosen, options.flights, seed))
+  report.render(name_of(source), chosen, seed, contest.race(chosen, options.flights, seed))
 }
 
 // A contest's policies, all for one cabin. If any were fitted to a map, `fitted_to` is its name.
@@ -129,15 +94,15 @@ type FirstMap { at: Size, map: SeatMap }
 type LaterMap { at: Size, policy: Policy }
 
 // Every map is read before any cabin is refused.
-fn choose_policies(sources: [cli.FileOrDash], options: RaceOptions) -> Lineup {
+fn choose_policies(sources: [Source], options: RaceOptions) -> Lineup {
   var built_ins = List<BuiltIn>(), first_map: FirstMap? = none, later_maps = List<LaterMap>()
   for at, source in sources {
-    if choose_built_in(source) is some(chosen) {
+    if input.find_built_in(source) is some(chosen) {
       built_ins.push(chosen)
       continue
     }
 
-    map = read_map(source, if_missing: :no_such_file_or_built_in(source.text()))
+    map = input.read_map(source, if_missing: :no_such_file_or_built_in(source.text()))
     if first_map is none {
       first_map = FirstMap { at, map }
     } else {
@@ -152,14 +117,14 @@ fn choose_policies(sources: [cli.FileOrDash], options: RaceOptions) -> Lineup {
 
   refuse_resizing(options)
   Lineup {
-    fitted_to: if built_ins.is_empty() { none } else { policy_name(sources[first.at]) },
+    fitted_to: if built_ins.is_empty() { none } else { name_of(sources[first.at]) },
     policies: on_first_map(sources, built_ins, first, later_maps),
   }
 }
 
 // Returns the policies in the order that they were typed.
 fn on_first_map(
-  sources: [cli.FileOrDash],
+  sources: [Source],
   built_ins: [BuiltIn],
   take first: FirstMap,
   take later_maps: List<LaterMap>,
@@ -170,7 +135,7 @@ fn on_first_map(
 
   for LaterMap { at, policy } in later_maps {
     if policy.cabin.first_different_row(first.map.policy.cabin) is some(row) {
-      fail Refusal.other_cabin(policy_name(sources[at]), policy_name(sources[first.at]), row)
+      fail Refusal.other_cabin(name_of(sources[at]), name_of(sources[first.at]), row)
     }
   }
 
@@ -180,19 +145,19 @@ fn on_first_map(
   policies
 }
 
-fn league(sources: [cli.FileOrDash], options: RaceOptions) -> Text {
+fn league(sources: [Source], options: RaceOptions) -> Text {
   if not 2 <= sources.size <= max_policies { fail Refusal.league_size(max_policies) }
 
   for at, source in sources {
     if sources[..at].any(earlier => earlier.text() == source.text()) {
-      fail Refusal.entered_twice(policy_name(source))
+      fail Refusal.entered_twice(name_of(source))
     }
   }
 
   Lineup { policies, fitted_to } = choose_policies(sources, options)
   seed = choose_seed(options)
   scores = contest.league(policies, options.flights, seed)
-  league_report.render(sources.map(policy_name), policies, fitted_to, seed, scores)
+  league_report.render(sources.map(name_of), policies, fitted_to, seed, scores)
 }
 
 fn show(name: Str, options: ShowOptions) -> List<u8> {
@@ -206,14 +171,14 @@ fn show(name: Str, options: ShowOptions) -> List<u8> {
   show_fitted(chosen, source)
 }
 
-fn show_fitted(chosen: BuiltIn, source: cli.FileOrDash) -> List<u8> {
+fn show_fitted(chosen: BuiltIn, source: Source) -> List<u8> {
   // It's never too long to race, though padding can make it far longer than the map that's read.
   claim if succeeds { result.size <= 32_000_000 }
 
-  map = read_map(source, if_missing: :no_such_file(source.text()))
-  name = system.raw_name_bytes(policy_name(source))
+  map = input.read_map(source, if_missing: :no_such_file(source.text()))
+  name = system.raw_name_bytes(name_of(source))
   shown_map.fitted(chosen, name, map, max_map_bytes) catch TooLong(_) {
-    fail Refusal.fitted_map_too_long(policy_name(source))
+    fail Refusal.fitted_map_too_long(name_of(source))
   }
 }
 
