@@ -1,27 +1,21 @@
 // Words a league's results for a terminal.
 import printf
 import unicode
-import ./policy { Policy }
+import ./lineup { Lineup }
 import ./report
 import ./score { Score, duel_between }
 import ./standings { Standing, close_rival, rank, rival_with_more_wins }
 
-// The scores are the policies', and then the shuffled queue's. `fitted_to` names the map that the
-// built-in policies were fitted to, if any were.
-pub fn render(
-  policy_names: [Text],
-  policies: [Policy],
-  fitted_to: Text?,
-  seed: u64,
-  scores: [Score],
-) -> Text {
+// The scores are the policies', and then the shuffled queue's.
+pub fn render(lineup: Lineup, seed: u64, scores: [Score]) -> Text {
+  policies = lineup.policies
   cabin = policies[0].cabin
-  names = policy_names.map(name => printf.replace_control_chars(name)) + [report.shuffled_label]
+  names = lineup.names.map(name => printf.replace_control_chars(name)) + [report.shuffled_label]
   group_counts = policies.map(policy => policy.group_count()) + [1]
   ranked = rank(scores.map(score => score.times.total_turns()))
   sections = [
     "League of {policies.size} policies and a shuffled queue\n{report.cabin_size(cabin)}\n"
-      + fitted_line(fitted_to)
+      + fitted_line(lineup.fitted_to)
       + report.flights_line(scores[0].times.flights(), seed),
     standings_table(names, group_counts, scores, ranked),
     head_to_head_table(names, scores, ranked),

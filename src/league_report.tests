@@ -1,9 +1,10 @@
 import ./contest { league }
 import ./duel { TurnCount }
+import ./policy { Policy }
 import ./sample_scores { scores_of }
 
 fn report_of(names: [Text], policies: [Policy]) -> Text {
-  render(names, policies, none, 1, league(policies, 100, 1))
+  render(Lineup { names, policies }, 1, league(policies, 100, 1))
 }
 
 test "the shuffled queue can win" {
@@ -37,9 +38,8 @@ fn Form.turns(self) -> List<TurnCount> {
 
 test "a league names the highest rival that boarded first more often than its winner, if any" {
   turns = [each(Form.all), each(Form.all), each(Form.all), each(Form.all)].map(form => form.turns())
-  one_seat = Policy([[1]])
-  lines =
-    render(["a", "b\n", "c"], [one_seat, one_seat, one_seat], none, 1, scores_of(turns)).lines()
+  entered = Lineup { names: ["a", "b\n", "c"], policies: List.filled(3, Policy([[1]])) }
+  lines = render(entered, 1, scores_of(turns)).lines()
   ending = lines[(lines.find_last_where(line => line == "") else panic("no verdict")) + 1..]
 
   names: List<Text> = ["a", "b\u{fffd}", "c", "shuffled queue"]

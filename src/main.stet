@@ -1,19 +1,22 @@
 // boarding race POLICY | league POLICY POLICY... | list | show NAME [--cabin MAP]
 //
-// Reads the command line and the seat maps, and prints the results. No other module uses a port.
+// Reads the command line, runs the command, and prints its output or its refusal. A race or a
+// league gets its policies from src/lineup.stet, flies them in src/contest.stet, and words a
+// report.
 import cli
 import io
 import system
-import ./built_in { BuiltIn, Shape }
+import ./built_in { BuiltIn }
 import ./contest { FlightCount }
 import ./input { Source, name_of }
 import ./league_report
-import ./policy { Policy }
+import ./lineup { Lineup }
 import ./refusal { Refusal }
 import ./report
-import ./seat_map { SeatMap, TooLong, max_map_bytes }
+import ./seat_map { TooLong, max_map_bytes }
 import ./shown_map
 import ./typed_count { TypedCount }
+import ./typed_shape { TypedShape }
 
 // Races a boarding policy against a completely shuffled queue, or ranks several in a league.
 //
@@ -65,109 +68,31 @@ claim before cli.read<Command>(_, _, _, _, prints_help) { not prints_help }
 // A contest can't look up a title without looking for a file of that name.
 claim never uses built_in.find except [input.find_built_in, show]
 
-const max_policies = 16
+fn RaceOptions.shape(self) -> TypedShape { TypedShape { rows: @rows, seats: @seats } }
 
-fn choose_shape(rows: TypedCount?, seats: TypedCount?) -> Shape {
-  Shape.or_default(rows?.value, seats?.value) else fail Refusal.cabin_too_large
-}
-
-fn refuse_resizing(options: RaceOptions) {
-  if options.rows is not none or options.seats is not none { fail Refusal.size_with_map }
-}
+fn ShowOptions.shape(self) -> TypedShape { TypedShape { rows: @rows, seats: @seats } }
 
 fn choose_seed(options: RaceOptions) -> u64 {
   options.seed else u64(Random.below(1_000_000_000))  // This is short enough to type.
 }
 
 fn race(source: Source, options: RaceOptions) -> Text {
-  chosen = choose_policies([source], options).policies[0]
+  Lineup { names, policies, .. } = lineup.for_race(source, options.shape())
   seed = choose_seed(options)
-  report.render(name_of(source), chosen, seed, contest.race(chosen, options.flights, seed))
-}
-
-// A contest's policies, all for one cabin. If any were fitted to a map, `fitted_to` is its name.
-type Lineup { policies: List<Policy>, fitted_to: Text? = none }
-
-// A seat map, and where it is among the sources. The first gives the contest its cabin, and of the
-// later ones only the policies are kept.
-type FirstMap { at: Size, map: SeatMap }
-type LaterMap { at: Size, policy: Policy }
-
-// Every map is read before any cabin is refused.
-fn choose_policies(sources: [Source], options: RaceOptions) -> Lineup {
-  var built_ins = List<BuiltIn>(), first_map: FirstMap? = none, later_maps = List<LaterMap>()
-  for at, source in sources {
-    if input.find_built_in(source) is some(chosen) {
-      built_ins.push(chosen)
-      continue
-    }
-
-    map = input.read_map(source, if_missing: :no_such_file_or_built_in(source.text()))
-    if first_map is none {
-      first_map = FirstMap { at, map }
-    } else {
-      later_maps.push(LaterMap { at, policy: map.into_policy() })
-    }
-  }
-
-  first = take first_map else {
-    shape = choose_shape(options.rows, options.seats)
-    return Lineup { policies: built_ins.map(chosen => chosen.policy(shape)) }
-  }
-
-  refuse_resizing(options)
-  Lineup {
-    fitted_to: if built_ins.is_empty() { none } else { name_of(sources[first.at]) },
-    policies: on_first_map(sources, built_ins, first, later_maps),
-  }
-}
-
-// Returns the policies in the order that they were typed.
-fn on_first_map(
-  sources: [Source],
-  built_ins: [BuiltIn],
-  take first: FirstMap,
-  take later_maps: List<LaterMap>,
-) -> List<Policy> {
-  claim if succeeds {
-    every policy in result { policy.cabin == (old first).map.policy.cabin }
-  }
-
-  for LaterMap { at, policy } in later_maps {
-    if policy.cabin.first_different_row(first.map.policy.cabin) is some(row) {
-      fail Refusal.other_cabin(name_of(sources[at]), name_of(sources[first.at]), row)
-    }
-  }
-
-  var policies = built_in.fitted_to(built_ins, first.map)
-  policies.insert(first.at, first.map.into_policy())
-  for later in take later_maps { policies.insert(later.at, later.policy) }
-  policies
+  report.render(names[0], policies[0], seed, contest.race(policies[0], options.flights, seed))
 }
 
 fn league(sources: [Source], options: RaceOptions) -> Text {
-  if not 2 <= sources.size <= max_policies { fail Refusal.league_size(max_policies) }
-
-  for at, source in sources {
-    if sources[..at].any(earlier => earlier.text() == source.text()) {
-      fail Refusal.entered_twice(name_of(source))
-    }
-  }
-
-  Lineup { policies, fitted_to } = choose_policies(sources, options)
+  entered = lineup.for_league(sources, options.shape())
   seed = choose_seed(options)
-  scores = contest.league(policies, options.flights, seed)
-  league_report.render(sources.map(name_of), policies, fitted_to, seed, scores)
+  league_report.render(entered, seed, contest.league(entered.policies, options.flights, seed))
 }
 
 fn show(name: Str, options: ShowOptions) -> List<u8> {
   chosen = built_in.find(name) else fail Refusal.no_such_built_in(name)
-
-  source = options.cabin
-    else return shown_map.full(chosen, choose_shape(options.rows, options.seats)).into_bytes()
-
-  if options.rows is not none or options.seats is not none { fail Refusal.size_with_cabin_option }
-
+  shape = options.shape()
+  source = options.cabin else return shown_map.full(chosen, shape.or_default()).into_bytes()
+  if shape.is_given() { fail Refusal.size_with_cabin_option }
   show_fitted(chosen, source)
 }
 
