@@ -2,24 +2,24 @@
 import printf
 import unicode
 import ./lineup { Lineup }
-import ./report
 import ./score { Score, duel_between }
 import ./standings { Standing, close_rival, rank, rival_with_more_wins }
+import ./wording
 
 // The scores are the policies', and then the shuffled queue's.
 pub fn render(lineup: Lineup, seed: u64, scores: [Score]) -> Text {
   policies = lineup.policies
   cabin = policies[0].cabin
-  names = lineup.names.map(name => printf.replace_control_chars(name)) + [report.shuffled_label]
+  names = lineup.names.map(name => printf.replace_control_chars(name)) + [wording.shuffled_label]
   group_counts = policies.map(policy => policy.group_count()) + [1]
   ranked = rank(scores.map(score => score.times.total_turns()))
   sections = [
-    "League of {policies.size} policies and a shuffled queue\n{report.cabin_size(cabin)}\n"
+    "League of {policies.size} policies and a shuffled queue\n{wording.cabin_size(cabin)}\n"
       + fitted_line(lineup.fitted_to)
-      + report.flights_line(scores[0].times.flights(), seed),
+      + wording.flights_line(scores[0].times.flights(), seed),
     standings_table(names, group_counts, scores, ranked),
     head_to_head_table(names, scores, ranked),
-    verdict(names, scores, ranked) + report.perfect_line(cabin),
+    verdict(names, scores, ranked) + wording.perfect_line(cabin),
   ]
 
   sections.join("\n")
@@ -36,10 +36,10 @@ fn standings_table(
   scores: [Score],
   ranked: [Standing],
 ) -> Text {
-  var rows: List<List<Text>> = [["Place", "entrant", "groups"] + report.summary_titles]
+  var rows: List<List<Text>> = [["Place", "entrant", "groups"] + wording.summary_titles]
   for Standing { place, entrant } in ranked {
     labels: List<Text> = ["{place}", names[entrant], group_counts[entrant].with_commas()]
-    rows.push(labels + report.summary_cells(scores[entrant].times.summary()))
+    rows.push(labels + wording.summary_cells(scores[entrant].times.summary()))
   }
 
   unicode.format_table(rows, [
@@ -71,7 +71,7 @@ fn head_to_head_table(names: [Text], scores: [Score], ranked: [Standing]) -> Tex
 fn verdict(names: [Text], scores: [Score], ranked: [Standing]) -> Text {
   top = names[ranked[0].entrant]
   match close_rival(scores, ranked) {
-    some(_) if scores[0].times.flights() < report.min_flights => report.too_few_line
+    some(_) if scores[0].times.flights() < wording.min_flights => wording.too_few_line
     some(rival) => "Too close to call between {top} and {names[rival]}.\n"
     none => "Winner: {top}\n" + head_to_head_note(names, scores, ranked)
   }

@@ -12,7 +12,7 @@ import ./input { Source, name_of }
 import ./league_report
 import ./lineup { Lineup }
 import ./refusal { Refusal }
-import ./report
+import ./race_report
 import ./seat_map { TooLong, max_map_bytes }
 import ./shown_map
 import ./typed_count { TypedCount }
@@ -79,7 +79,7 @@ fn choose_seed(options: RaceOptions) -> u64 {
 fn race(source: Source, options: RaceOptions) -> Text {
   Lineup { names, policies, .. } = lineup.for_race(source, options.shape())
   seed = choose_seed(options)
-  report.render(names[0], policies[0], seed, contest.race(policies[0], options.flights, seed))
+  race_report.render(names[0], policies[0], seed, contest.race(policies[0], options.flights, seed))
 }
 
 fn league(sources: [Source], options: RaceOptions) -> Text {

@@ -1,14 +1,12 @@
-// Words a race's results for a terminal. A league's report shares the parts that are public.
+// Words a race's results for a terminal.
 import printf
 import unicode
-import ./cabin { Cabin }
 import ./chart
 import ./contest { Results }
 import ./policy { Policy }
-import ./times { Summary }
+import ./wording { min_flights, shuffled_label, too_few_line }
 
 const policy_label = "your policy"
-pub const shuffled_label = "shuffled queue"
 
 pub fn render(policy_name: Str, policy: Policy, seed: u64, results: Results) -> Text {
   sections = [
@@ -25,36 +23,18 @@ pub fn render(policy_name: Str, policy: Policy, seed: u64, results: Results) -> 
 fn heading(policy_name: Str, policy: Policy, seed: u64, flights: Int) -> Text {
   groups = policy.group_count().with_noun("group")
   "{printf.replace_control_chars(policy_name)} against a shuffled queue\n"
-    + "{cabin_size(policy.cabin)}, called in {groups}\n"
-    + flights_line(flights, seed)
-}
-
-pub fn cabin_size(cabin: Cabin) -> Text {
-  "{cabin.passenger_count().with_noun("passenger")} in {cabin.row_count.with_noun("row")}"
-}
-
-pub fn flights_line(flights: Int, seed: u64) -> Text {
-  "{flights.with_noun("flight")}, seed {seed}\n"
+    + "{wording.cabin_size(policy.cabin)}, called in {groups}\n"
+    + wording.flights_line(flights, seed)
 }
 
 fn summary_table(results: Results) -> Text {
   rows: List<List<Text>> = [
-    ["Turns to board"] + summary_titles,
-    [policy_label] + summary_cells(results.policy.summary()),
-    [shuffled_label] + summary_cells(results.shuffled.summary()),
+    ["Turns to board"] + wording.summary_titles,
+    [policy_label] + wording.summary_cells(results.policy.summary()),
+    [shuffled_label] + wording.summary_cells(results.shuffled.summary()),
   ]
 
   unicode.format_table(rows, [:left, :right, :right, :right, :right, :right, :right])
-}
-
-pub const summary_titles: List<Text> = [
-  "average", "std dev", "best", "median", "95% within", "worst",
-]
-
-pub fn summary_cells(summary: Summary) -> List<Text> {
-  ranks = [summary.best, summary.median, summary.p95, summary.worst]
-  var cells: List<Text> = [summary.mean.to_fixed(2), summary.deviation.to_fixed(2)]
-  cells + ranks.map(turns => turns.with_commas())
 }
 
 fn win_table(results: Results) -> Text {
@@ -80,10 +60,6 @@ table Verdict   | sentence: Str {
   shuffled_wins | "The shuffled queue wins."
   too_close     | "Too close to call: luck could explain the difference in wins."
 }
-
-// In fewer flights than this, no lead is more than luck could explain, in a race or a league.
-pub const min_flights = 10
-pub const too_few_line: Text = "Too few flights to call: a verdict needs at least {min_flights}.\n"
 
 // A sign test. Between equals, wins minus losses has a standard deviation of the square root of
 // their sum, and the winner has to lead by more than three of those.
@@ -116,9 +92,5 @@ fn conclusion(policy: Policy, results: Results) -> Text {
   time_taken = 100.0 * results.policy.summary().mean / results.shuffled.summary().mean
   verdict_lines(results)
     + "On average, your policy takes {time_taken.to_fixed(1)}% of the shuffled queue's time.\n"
-    + perfect_line(policy.cabin)
-}
-
-pub fn perfect_line(cabin: Cabin) -> Text {
-  "A perfect policy would board this cabin in {cabin.fullest_row_size().with_noun("turn")}.\n"
+    + wording.perfect_line(policy.cabin)
 }
