@@ -16,6 +16,7 @@ import ./score { Round, Score, TrimmedScore, duel_between }
 import ./scorer { Scorer }
 import ./shuffles { shuffled, stream_for }
 import ./times { Times }
+import ./verdict { is_clearly_ahead }
 
 pub type FlightCount = Int where it >= 1, "has to be at least 1"
 
@@ -339,7 +340,7 @@ pub proof fn every_pair_is_judged_fairly(
   claim duel_between(scores, entrant, rival)
     .describes(field.leads(entrant, rival, seed, 0, flights))
   claim scores[entrant].times.total_turns() == field.times(entrant, seed, 0, flights).sum()
-  claim if duel_between(scores, entrant, rival).is_clearly_ahead() {
+  claim if is_clearly_ahead(duel_between(scores, entrant, rival)) {
     scores[entrant].times.total_turns() < scores[rival].times.total_turns()
   }
 

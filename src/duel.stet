@@ -91,16 +91,3 @@ pub fn Duel.plus(self, later: Duel) -> Duel {
 pub fn Duel.reversed(self) -> Duel {
   Duel { ..self, wins: @losses, losses: @wins, total_lead: -@total_lead }
 }
-
-// Between equals, the total lead has a standard deviation of the square root of `squared_leads`,
-// and a clear lead is more than three of those.
-pub fn Duel.is_clearly_ahead(self) -> Bool {
-  claim result == (@total_lead > 0 and @total_lead * @total_lead > 9 * @squared_leads)
-  claim never panics
-
-  if @total_lead <= 0 { return false }
-
-  // A square that's too large for an i128 is more than any number that fits in one.
-  square = @total_lead.checked_mul(@total_lead) else return true
-  square > 9 * @squared_leads
-}

@@ -3,7 +3,8 @@ import printf
 import unicode
 import ./lineup { Lineup }
 import ./score { Score, duel_between }
-import ./standings { Standing, close_rival, rank, rival_with_more_wins }
+import ./standings { Standing, rank }
+import ./verdict { Verdict }
 import ./wording
 
 // The scores are the policies', and then the shuffled queue's.
@@ -19,7 +20,7 @@ pub fn render(lineup: Lineup, seed: u64, scores: [Score]) -> Text {
       + wording.flights_line(scores[0].times.flights(), seed),
     standings_table(names, group_counts, scores, ranked),
     head_to_head_table(names, scores, ranked),
-    verdict(names, scores, ranked) + wording.perfect_line(cabin),
+    verdict_lines(verdict.of_league(scores, ranked), names) + wording.perfect_line(cabin),
   ]
 
   sections.join("\n")
@@ -68,16 +69,12 @@ fn head_to_head_table(names: [Text], scores: [Score], ranked: [Standing]) -> Tex
   unicode.format_table(rows, [:left, :left, :right, :right, :right])
 }
 
-fn verdict(names: [Text], scores: [Score], ranked: [Standing]) -> Text {
-  top = names[ranked[0].entrant]
-  match close_rival(scores, ranked) {
-    some(_) if scores[0].times.flights() < wording.min_flights => wording.too_few_line
-    some(rival) => "Too close to call between {top} and {names[rival]}.\n"
-    none => "Winner: {top}\n" + head_to_head_note(names, scores, ranked)
+fn verdict_lines(outcome: Verdict<Size>, names: [Text]) -> Text {
+  match outcome {
+    :too_few_flights => wording.too_few_line
+    :too_close(top, rival) => "Too close to call between {names[top]} and {names[rival]}.\n"
+    :winner(top, none) => "Winner: {names[top]}\n"
+    :winner(top, some(rival)) => "Winner: {names[top]}\n"
+      + "That goes by average turns. Head to head, {names[rival]} boarded first more often.\n"
   }
-}
-
-fn head_to_head_note(names: [Text], scores: [Score], ranked: [Standing]) -> Text {
-  rival = rival_with_more_wins(scores, ranked) else return ""
-  "That goes by average turns. Head to head, {names[rival]} boarded first more often.\n"
 }

@@ -4,7 +4,8 @@ import unicode
 import ./chart
 import ./contest { Results }
 import ./policy { Policy }
-import ./wording { min_flights, shuffled_label, too_few_line }
+import ./verdict { Side, Verdict }
+import ./wording { shuffled_label }
 
 const policy_label = "your policy"
 
@@ -55,42 +56,28 @@ fn percent(part: Int, whole: Int) -> Text {
   "{rounded}%"
 }
 
-table Verdict   | sentence: Str {
-  policy_wins   | "Your policy wins!"
-  shuffled_wins | "The shuffled queue wins."
-  too_close     | "Too close to call: luck could explain the difference in wins."
-}
-
-// A sign test. Between equals, wins minus losses has a standard deviation of the square root of
-// their sum, and the winner has to lead by more than three of those.
-fn verdict(wins: Int, losses: Int) -> Verdict {
-  lead = i128(wins) - losses
-  if lead * lead <= 9 * (i128(wins) + losses) { return :too_close }
-  if lead > 0 { :policy_wins } else { :shuffled_wins }
-}
-
-fn verdict_lines(results: Results) -> Text {
-  outcome = verdict(results.wins, results.losses)
-  if outcome == :too_close and results.policy.flights() < min_flights { return too_few_line }
-
-  loser = faster_loser(outcome, results) else return "{outcome.sentence}\n"
-  "{outcome.sentence}\n"
-    + "That goes by flights won. By average turns, as in a league, {loser} is ahead.\n"
-}
-
-// Names the side that lost the race, if it took fewer turns in all.
-fn faster_loser(outcome: Verdict, results: Results) -> Text? {
-  (ours, theirs) = (results.policy.total_turns(), results.shuffled.total_turns())
+fn verdict_lines(outcome: Verdict<Side>) -> Text {
   match outcome {
-    :policy_wins if theirs < ours => "the {shuffled_label}"
-    :shuffled_wins if ours < theirs => policy_label
-    else => none
+    :too_few_flights => wording.too_few_line
+    :too_close(_, _) => "Too close to call: luck could explain the difference in wins.\n"
+    :winner(:policy, but_behind) => "Your policy wins!\n" + average_note(but_behind)
+    :winner(:shuffled, but_behind) => "The shuffled queue wins.\n" + average_note(but_behind)
   }
+}
+
+fn average_note(ahead: Side?) -> Text {
+  name: Text = match ahead {
+    none => return ""
+    some(:policy) => policy_label
+    some(:shuffled) => "the {shuffled_label}"
+  }
+
+  "That goes by flights won. By average turns, as in a league, {name} is ahead.\n"
 }
 
 fn conclusion(policy: Policy, results: Results) -> Text {
   time_taken = 100.0 * results.policy.summary().mean / results.shuffled.summary().mean
-  verdict_lines(results)
+  verdict_lines(verdict.of_race(results))
     + "On average, your policy takes {time_taken.to_fixed(1)}% of the shuffled queue's time.\n"
     + wording.perfect_line(policy.cabin)
 }

@@ -1,5 +1,4 @@
-// Puts a league's entrants in order, and decides whether it has a winner.
-import ./score { Score, duel_between }
+// Puts a league's entrants in order.
 
 pub data Standing { place: Int, entrant: Size }
 
@@ -25,29 +24,4 @@ pub fn rank(totals: [i128]) -> List<Standing> {
   entrants.map(entrant => {
     Standing { place: 1 + totals.count(total => total < totals[entrant]), entrant }
   })
-}
-
-// Returns the highest rival that the top entrant isn't clearly ahead of, or none if it has won.
-pub fn close_rival(scores: [Score], standings: [Standing]) -> Size? {
-  require standings.size > 0
-
-  top = standings[0].entrant
-  for rival in standings[1..] {
-    if not duel_between(scores, top, rival.entrant).is_clearly_ahead() { return rival.entrant }
-  }
-
-  none
-}
-
-// Returns the highest rival that boarded first more often than the top entrant, if there is one.
-pub fn rival_with_more_wins(scores: [Score], standings: [Standing]) -> Size? {
-  require standings.size > 0
-
-  top = standings[0].entrant
-  for rival in standings[1..] {
-    duel = duel_between(scores, top, rival.entrant)
-    if duel.losses > duel.wins { return rival.entrant }
-  }
-
-  none
 }

@@ -1,6 +1,7 @@
 // The words that a race's report and a league's have in common.
 import ./cabin { Cabin }
 import ./times { Summary }
+import ./verdict { min_flights }
 
 pub const shuffled_label = "shuffled queue"
 
@@ -22,8 +23,6 @@ pub fn summary_cells(summary: Summary) -> List<Text> {
   cells + whole_turns.map(turns => turns.with_commas())
 }
 
-// In fewer flights than this, no lead is more than luck could explain, in a race or a league.
-pub const min_flights = 10
 pub const too_few_line: Text = "Too few flights to call: a verdict needs at least {min_flights}.\n"
 
 pub fn perfect_line(cabin: Cabin) -> Text {
