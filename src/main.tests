@@ -1,14 +1,14 @@
 // These tests run the real main on a simulated machine.
-import file_details
-import server/scenarios { CommandResult, main_host, run_command, start_command, write_file }
+import server/scenarios { CommandResult, run_command, start_command, write_file }
 
-const two_zones = "2 2 | 2 2\n2 2 | 2 2\n1 1 | 1 1\n1 1 | 1 .\n"
+pub const two_zones = "2 2 | 2 2\n2 2 | 2 2\n1 1 | 1 1\n1 1 | 1 .\n"
 
-fn with_tool(scene: fn()) {
+// Starts a machine whose only file is zones.txt.
+pub fn with_tool(scene: fn()) {
   scenarios.run(main, autostart: false, files: [("zones.txt", two_zones)], scene)
 }
 
-fn refused(message: Str) -> CommandResult {
+pub fn refused(message: Str) -> CommandResult {
   CommandResult { exit_code: 2, stderr: "boarding: {message}\n" }
 }
 
@@ -212,107 +212,6 @@ test "a built-in cabin of over a million passengers is refused" with scenarios {
   })
 }
 
-fn ambiguous(title: Str) -> CommandResult {
-  refused("{title}: both a built-in policy and a file (use ./{title}, or rename the file)")
-}
-
-test "a file with a built-in policy's title is reached only by a path" with scenarios {
-  with_tool(() => {
-    write_file("steffen", "1 1 | 1 1\n2 2 | 2 2\n")
-    expect run_command("race steffen -n 10 --seed 1") == ambiguous("steffen")
-    expect run_command("race ./steffen -n 1").stdout.contains("\n8 passengers")
-  })
-}
-
-// Each of these has two faults, and the file outside-in is one of them.
-test "a title that's also a file is refused where a bad map would be" with scenarios {
-  (arguments, expected) = each(
-    ("league steffen outside-in missing.txt --rows 3", ambiguous("outside-in")),
-    ("league steffen outside-in --rows 166667", ambiguous("outside-in")),
-    ("league zones.txt short outside-in", ambiguous("outside-in")),
-    ("race outside-in --rows 166667", ambiguous("outside-in")),
-    ("race outside-in --rows 0", refused("--rows: has to be at least 1 (see --help)")),
-    ("league outside-in", refused("a league takes 2 to 16 policies")),
-    ("league outside-in outside-in", refused("outside-in: entered twice")),
-    ("league - outside-in", refused("standard input: the seat map has no passengers")),
-  )
-  with_tool(() => {
-    write_file("outside-in", "")
-    write_file("short", "1 1 1 1\n")
-    expect run_command(arguments) == expected
-  })
-}
-
-// What a name in the current folder can be.
-table Occupant   | is_file: Bool {
-  nothing        | false
-  seat_map       | true
-  empty_file     | true
-  folder         | false
-  link_to_file   | true
-  link_to_device | true
-  link_to_folder | false
-  broken_link    | false
-}
-
-fn link(name: Str, target: Path) {
-  main_host().edit_disk(disk => {
-    with Fs, Disk, FileInfo, FileControl = edit disk {
-      file_details.make_symlink(target, "./{name}") catch e { panic("couldn't link: {e}") }
-    }
-  })
-}
-
-fn Occupant.create(self, name: Str) {
-  match self {
-    :nothing => {}
-    :seat_map => write_file(name, two_zones)
-    :empty_file => write_file(name, "")
-    :folder => write_file("{name}/notes.txt", "not a map\n")
-    :link_to_file => link(name, "zones.txt")
-    :link_to_device => link(name, "/dev/null")
-    :link_to_folder => link(name, "/tmp")
-    :broken_link => link(name, "absent")
-  }
-}
-
-// Any three built-in policies can enter, so some files in the folder aren't named at all.
-type Titles = List<BuiltIn> where 1 <= it.size <= 3
-
-test "a title is refused if it's also a file, and otherwise the folder changes nothing" (
-  occupants: [Occupant; 6],
-  entered: Titles,
-  map_at: u8?,
-) with scenarios {
-  titles = Set.of(entered.map(chosen => Text(chosen.title))).keys()
-  var names = copy titles
-  if map_at is some(at) { names.insert(at % (names.size + 1), "zones.txt") }
-  command = "{if names.size == 1 { "race" } else { "league" }} {names.join(" ")} -n 2 --seed 1"
-
-  with_tool(() => {
-    (raced, shown) = (run_command(command), run_command("show {titles[0]}"))
-    expect raced.exit_code == 0
-
-    for at, occupant in occupants { occupant.create(BuiltIn.all[at].title) }
-
-    expected = match entered.first_where(chosen => occupants[Int(chosen)].is_file) {
-      some(chosen) => ambiguous(chosen.title)
-      none => raced
-    }
-
-    expect run_command(command) == expected
-    expect run_command("show {titles[0]}") == shown
-  })
-}
-
-test "a title is refused if there's no telling whether it's a file" with scenarios {
-  with_tool(() => {
-    main_host().edit_disk(disk => { disk.denied = ["steffen"] })
-    expect run_command(each("race steffen -n 1", "league outside-in steffen -n 1"))
-      == refused("steffen: access is denied (it could be a file as well as a built-in policy)")
-  })
-}
-
 test "show prints a seat map" with scenarios {
   expected = """
     # steffen: one by one from the back, in every other row, windows first
@@ -327,63 +226,6 @@ test "show prints a seat map" with scenarios {
     expect run_command("show steffen --rows 3 --seats 3") == CommandResult { stdout: expected }
     expect run_command("show stefan")
       == refused("stefan: no such built-in policy (see `boarding list`)")
-  })
-}
-
-test "a seat map's lines can end with a carriage return alone" with scenarios {
-  seat_map = each("3 3\r2 2\r1 1\r", "3 3  # front\r2 2\r1 1\r", "# mine\r3 3\r2 2\r1 1\r")
-  with_tool(() => {
-    expect run_command("race - -n 1", input: seat_map).stdout.lines().get(1)
-      == "6 passengers in 3 rows, called in 3 groups"
-  })
-}
-
-test "a seat map that can't be used" with scenarios {
-  with_tool(() => {
-    write_file("typo.txt", "1 1\n1 l\n")
-    expect run_command("race typo.txt")
-      == refused("typo.txt: line 2: expected a group number such as 3, but found \"l\"")
-    expect run_command("race -") == refused("standard input: the seat map has no passengers")
-    expect run_command("race absent.txt")
-      == refused("absent.txt: no such file or built-in policy (see `boarding list`)")
-  })
-}
-
-fn bad_word(name: Str, line_number: Int, quote: Str) -> CommandResult {
-  refused("{name}: line {line_number}: expected a group number such as 3, but found {quote}")
-}
-
-test "a no-break space between two seats is spelled out" with scenarios {
-  with_tool(() => {
-    write_file("pasted.txt", "2 2 # café\n1\u{a0}2\n")
-    expect run_command("race pasted.txt") == bad_word("pasted.txt", 2, `"1\xc2\xa02"`)
-  })
-}
-
-test "a bad word is cut after 40 bytes, even inside a character" with scenarios {
-  start = "012345678901234567890123456789abcdefghi"
-  (end, quoted_end) = each(("j", `j"`), ("jk", `j"...`), ("é", `\xc3"...`))
-  with_tool(() => {
-    expect run_command("race -", input: "1 {start}{end}\n")
-      == bad_word("standard input", 1, "\"{start}{quoted_end}")
-  })
-}
-
-type Padding = Int where 1 <= it <= 45
-
-test "any bad word's first bytes can be read from its refusal" (padding: Padding, bytes: List<u8>)
-    with scenarios {
-  word = concat(["x".repeat(padding), bytes.filter(byte => not " \t\r\n\u{c}|#".bytes.has(byte))])
-  digits = "0123456789abcdef"
-  spelled = word.first_items(40).map(byte => match byte {
-    ' '..='~' => "{Char(byte)}"
-    else => "\\x{Char(digits[byte / 16])}{Char(digits[byte % 16])}"
-  })
-
-  more = if word.size > 40 { "..." } else { "" }
-  with_tool(() => {
-    write_file("map", concat(["1 ", word, " 2 y"]))
-    expect run_command("race map") == bad_word("map", 1, "\"{spelled.join("")}\"{more}")
   })
 }
 
@@ -544,36 +386,6 @@ test "a league names the map that its built-in policies were fitted to" with sce
     write_file("a.txt", "1 . . 1\n2 . . 2\n")
     write_file("c.txt", "1 1 . .\n2 2 . .\n")
     expect run_command("league outside-in c.txt a.txt -n 21 --seed 1")
-      == CommandResult { stdout: expected }
-  })
-}
-
-test "a folder doesn't hide a title, and a path reaches a file that has one" with scenarios {
-  expected = """
-    League of 2 policies and a shuffled queue
-    16 passengers in 4 rows
-    Built-in policies fitted to ./outside-in
-    10 flights, seed 1
-
-    Place  entrant         groups  average  std dev  best  median  95% within  worst
-        1  steffen             16     6.00     0.00     6       6           6      6
-        2  shuffled queue       1     7.90     1.14     6       8          10     10
-        3  ./outside-in         4    16.00     0.00    16      16          16     16
-
-    Head to head    against         wins  ties  losses
-    steffen         shuffled queue     9     1       0
-    steffen         ./outside-in      10     0       0
-    shuffled queue  ./outside-in      10     0       0
-
-    Too close to call between steffen and shuffled queue.
-    A perfect policy would board this cabin in 4 turns.
-
-    """
-
-  with_tool(() => {
-    write_file("steffen/notes.txt", "not a map\n")
-    write_file("outside-in", "1 1 | 1 1\n2 2 | 2 2\n3 3 | 3 3\n4 4 | 4 4\n")
-    expect run_command("league steffen ./outside-in -n 10 --seed 1")
       == CommandResult { stdout: expected }
   })
 }
@@ -834,36 +646,6 @@ test "only the groups that are printed set a fitted map's width" with scenarios 
   })
 }
 
-test "a cabin is a file, even if it has a built-in policy's title" with scenarios {
-  expected = """
-    # outside-in: window seats, then middle seats, then aisle seats
-    # Fitted to steffen
-    # The front row is first. The lowest group boards first.
-    1 2 3 2 | 1
-
-    """
-
-  with_tool(() => {
-    write_file("steffen", "7 7 7 7 | 7\n")
-    expect run_command("show outside-in --cabin steffen") == CommandResult { stdout: expected }
-    expect run_command("show steffen --cabin outside-in") == refused("outside-in: no such file")
-  })
-}
-
-test "a cabin that can't be used is refused in a race's words" with scenarios {
-  with_tool(() => {
-    expect run_command("show steffen --cabin -", input: "1 1\n1 x\n")
-      == bad_word("standard input", 2, `"x"`)
-    expect run_command("show steffen --cabin -", input: ". | .\n")
-      == refused("standard input: the seat map has no passengers")
-
-    write_file("maps/small.txt", "1")
-    source = each("maps", "zones.txt/below")
-    result = run_command("show steffen --cabin {source}")
-    expect result.exit_code == 2 and result == run_command("race {source}")
-  })
-}
-
 test "showing a policy on a cabin is refused for the first of its faults" with scenarios {
   resized = "--rows and --seats can't be used with --cabin"
   (arguments, message) = each(
@@ -1032,41 +814,6 @@ test "a wide range of times is drawn two turns to a line" with scenarios {
 
   with_tool(() => {
     expect run_command("race front-to-back --rows 4 --seats 18 -n 37 --seed 3")
-      == CommandResult { stdout: expected }
-  })
-}
-
-test "a map with a byte order mark and old Mac line ends races, on the largest seed"
-    with scenarios {
-  seat_map = "\u{feff}# old Mac line ends\r7 7 | 7 .\r. . | . .\r7 7 | 7 7  # one group\r"
-  expected = """
-    standard input against a shuffled queue
-    7 passengers in 3 rows, called in 1 group
-    71 flights, seed 18446744073709551615
-
-    Turns  your policy                   shuffled queue
-        4  ██████████████████████████    ███████████████████████████
-        5  ████████████████████████████  ███████████████████████████
-        6  ████████████████              ███████████████
-        7  █                             ██
-
-    Turns to board  average  std dev  best  median  95% within  worst
-    your policy        4.89     0.80     4       5           6      7
-    shuffled queue     4.89     0.83     4       5           6      7
-
-    Boarded first   flights  share
-    your policy          25  35.2%
-    tie                  21  29.6%
-    shuffled queue       25  35.2%
-
-    Too close to call: luck could explain the difference in wins.
-    On average, your policy takes 100.0% of the shuffled queue's time.
-    A perfect policy would board this cabin in 4 turns.
-
-    """
-
-  with_tool(() => {
-    expect run_command("race - -n 71 --seed 18446744073709551615", input: seat_map)
       == CommandResult { stdout: expected }
   })
 }
