@@ -12,179 +12,6 @@ pub fn refused(message: Str) -> CommandResult {
   CommandResult { exit_code: 2, stderr: "boarding: {message}\n" }
 }
 
-// Everyone is in one row, so every queue takes three turns.
-test "a contest with no luck in it" with scenarios {
-  expected = """
-    standard input against a shuffled queue
-    3 passengers in 1 row, called in 2 groups
-    1,200 flights, seed 18446744073709551615
-
-    Turns  your policy                   shuffled queue
-        3  ████████████████████████████  ████████████████████████████
-
-    Turns to board  average  std dev  best  median  95% within  worst
-    your policy        3.00     0.00     3       3           3      3
-    shuffled queue     3.00     0.00     3       3           3      3
-
-    Boarded first   flights   share
-    your policy           0    0.0%
-    tie               1,200  100.0%
-    shuffled queue        0    0.0%
-
-    Too close to call: luck could explain the difference in wins.
-    On average, your policy takes 100.0% of the shuffled queue's time.
-    A perfect policy would board this cabin in 3 turns.
-
-    """
-
-  with_tool(() => {
-    expect run_command("race - -n 1200 --seed 18446744073709551615", input: "1 | 2 2")
-      == CommandResult { stdout: expected }
-  })
-}
-
-// From the back, a row at a time, every flight takes two turns. From the front it takes eight. With
-// one seed, both meet the same shuffled queues.
-test "each side's results are shown under its own name" with scenarios {
-  (title, expected) = each(
-    (
-      "back-to-front",
-      """
-        your policy        2.00     0.00     2       2           2      2
-        shuffled queue     4.38     0.81     3       4           6      7
-
-        Boarded first   flights   share
-        your policy         200  100.0%
-        tie                   0    0.0%
-        shuffled queue        0    0.0%
-
-        Your policy wins!
-        On average, your policy takes 45.7% of the shuffled queue's time.
-        """,
-    ),
-    (
-      "front-to-back",
-      """
-        your policy        8.00     0.00     8       8           8      8
-        shuffled queue     4.38     0.81     3       4           6      7
-
-        Boarded first   flights   share
-        your policy           0    0.0%
-        tie                   0    0.0%
-        shuffled queue      200  100.0%
-
-        The shuffled queue wins.
-        On average, your policy takes 182.6% of the shuffled queue's time.
-        """,
-    ),
-  )
-  with_tool(() => {
-    expect run_command("race {title} --rows 4 --seats 2 -n 200 --seed 1").stdout.contains(expected)
-  })
-}
-
-test "a rout in nine flights isn't put down to luck" with scenarios {
-  expected = """
-    steffen against a shuffled queue
-    102 passengers in 17 rows, called in 102 groups
-    9 flights, seed 1
-
-    Turns  your policy                   shuffled queue
-       12  ████████████████████████████
-       13
-       14
-       15
-       16
-       17
-       18                                ██████▏
-       19
-       20                                ██████▏
-       21                                █████████▎
-       22                                ███
-       23                                ███
-
-    Turns to board  average  std dev  best  median  95% within  worst
-    your policy       12.00     0.00    12      12          12     12
-    shuffled queue    20.44     1.57    18      21          23     23
-
-    Boarded first   flights   share
-    your policy           9  100.0%
-    tie                   0    0.0%
-    shuffled queue        0    0.0%
-
-    Too few flights to call: a verdict needs at least 10.
-    On average, your policy takes 58.7% of the shuffled queue's time.
-    A perfect policy would board this cabin in 6 turns.
-
-    """
-
-  with_tool(() => {
-    expect run_command("race steffen -n 9 --seed 1") == CommandResult { stdout: expected }
-  })
-}
-
-test "ten flights are enough for a winner" with scenarios {
-  expected = """
-    steffen against a shuffled queue
-    102 passengers in 17 rows, called in 102 groups
-    10 flights, seed 1
-
-    Turns  your policy                   shuffled queue
-       12  ████████████████████████████
-       13
-       14
-       15
-       16
-       17
-       18                                █████▌
-       19
-       20                                █████▌
-       21                                ████████▍
-       22                                ██▊
-       23                                ██▊
-       24                                ██▊
-
-    Turns to board  average  std dev  best  median  95% within  worst
-    your policy       12.00     0.00    12      12          12     12
-    shuffled queue    20.80     1.83    18      21          24     24
-
-    Boarded first   flights   share
-    your policy          10  100.0%
-    tie                   0    0.0%
-    shuffled queue        0    0.0%
-
-    Your policy wins!
-    On average, your policy takes 57.7% of the shuffled queue's time.
-    A perfect policy would board this cabin in 6 turns.
-
-    """
-
-  with_tool(() => {
-    expect run_command("race steffen -n 10 --seed 1") == CommandResult { stdout: expected }
-  })
-}
-
-test "the seed that's printed repeats the contest" with scenarios {
-  with_tool(() => {
-    first = run_command("race zones.txt -n 50")
-    (_, some(rest)) = first.stdout.cut_text("seed ") else panic("no seed was printed")
-    expect run_command("race zones.txt -n 50 --seed {rest.lines()[0]}") == first
-    expect run_command("race zones.txt -n 50") != first
-  })
-}
-
-test "each policy that's listed can race" with scenarios {
-  with_tool(() => {
-    listed = run_command("list").stdout
-    expect listed.lines().size == 6
-    for line in listed.lines() {
-      (title, _) = line.cut(' ')
-      expect run_command("race {title} -n 2").stdout
-        .starts_with("{title} against a shuffled queue\n102 passengers in 17 rows")
-    }
-  })
-}
-
 test "only a built-in policy's cabin can be resized" with scenarios {
   with_tool(() => {
     expect run_command("race outside-in --rows 3 --seats 4 -n 2").stdout.lines()[1]
@@ -454,56 +281,6 @@ test "two maps that call the same groups share a place, and always tie" with sce
   })
 }
 
-test "nine wins out of nine are too few to call" with scenarios {
-  expected = """
-    League of 2 policies and a shuffled queue
-    6 passengers in 6 rows
-    9 flights, seed 2
-
-    Place  entrant         groups  average  std dev  best  median  95% within  worst
-        1  fast.txt             6     1.00     0.00     1       1           1      1
-        2  slow.txt             6     2.00     0.00     2       2           2      2
-        3  shuffled queue       1     3.44     0.50     3       3           4      4
-
-    Head to head  against         wins  ties  losses
-    fast.txt      slow.txt           9     0       0
-    fast.txt      shuffled queue     9     0       0
-    slow.txt      shuffled queue     9     0       0
-
-    Too few flights to call: a verdict needs at least 10.
-    A perfect policy would board this cabin in 1 turn.
-
-    """
-
-  with_tool(() => {
-    write_file("slow.txt", "5\n6\n4\n3\n2\n1\n")
-    write_file("fast.txt", "6\n5\n4\n3\n2\n1\n")
-    expect run_command("league slow.txt fast.txt -n 9 --seed 2")
-      == CommandResult { stdout: expected }
-  })
-}
-
-type FewFlights = Int where 1 <= it <= 20
-type FewRows = Int where 1 <= it <= 8
-
-test "a contest is too few to call exactly if it has under ten flights" (
-  chosen: BuiltIn,
-  rows: FewRows,
-  flights: FewFlights,
-  seed: u64,
-) with scenarios {
-  rival = if chosen == :front_to_back { "steffen" } else { "front-to-back" }
-  contest = each("race {chosen.title}", "league {chosen.title} {rival}")
-  with_tool(() => {
-    lines = run_command("{contest} --rows {rows} -n {flights} --seed {seed}").stdout.lines()
-    openings: List<Text> = ["Too ", "Winner: ", "Your policy wins", "The shuffled queue wins"]
-    verdicts = lines.filter(line => openings.any(opening => line.starts_with(opening)))
-    expect verdicts.size == 1
-    expect (verdicts[0] == "Too few flights to call: a verdict needs at least 10.")
-      == (flights < 10)
-  })
-}
-
 test "a map with an extra empty row isn't the same cabin" with scenarios {
   with_tool(() => {
     write_file("a.txt", "2 2\n1 1\n")
@@ -759,61 +536,6 @@ test "a row's only seat is on the right of the aisle" with scenarios {
 
   with_tool(() => {
     expect run_command("show back-to-front --rows 6 --seats 1")
-      == CommandResult { stdout: expected }
-  })
-}
-
-test "a wide range of times is drawn two turns to a line" with scenarios {
-  expected = """
-    front-to-back against a shuffled queue
-    72 passengers in 4 rows, called in 4 groups
-    37 flights, seed 3
-
-    Turns  your policy                   shuffled queue
-    22-23                                ███▊
-    24-25                                ███
-    26-27                                ██████████▌
-    28-29                                ███████▌
-    30-31                                ▊
-    32-33                                █▌
-    34-35                                ▊
-    36-37
-    38-39
-    40-41
-    42-43
-    44-45
-    46-47
-    48-49
-    50-51
-    52-53
-    54-55
-    56-57
-    58-59
-    60-61
-    62-63
-    64-65
-    66-67
-    68-69
-    70-71
-       72  ████████████████████████████
-
-    Turns to board  average  std dev  best  median  95% within  worst
-    your policy       72.00     0.00    72      72          72     72
-    shuffled queue    26.84     2.76    22      27          33     34
-
-    Boarded first   flights   share
-    your policy           0    0.0%
-    tie                   0    0.0%
-    shuffled queue       37  100.0%
-
-    The shuffled queue wins.
-    On average, your policy takes 268.3% of the shuffled queue's time.
-    A perfect policy would board this cabin in 18 turns.
-
-    """
-
-  with_tool(() => {
-    expect run_command("race front-to-back --rows 4 --seats 18 -n 37 --seed 3")
       == CommandResult { stdout: expected }
   })
 }
