@@ -1,11 +1,6 @@
-type Turns = Int where 0 <= it <= 200
-type Flights = List<Turns> where it.size > 0
+import ./sample_scores { SampleTurns, times_of }
 
-fn times_of(flights: [Turns]) -> Times {
-  var times = Times(200)
-  for turns in flights { times.record(turns) }
-  times
-}
+type Flights = List<SampleTurns> where it.size > 0
 
 test "both sides are drawn to one scale" {
   expect render("a", times_of([9, 9, 9, 10]), "b", times_of([10, 10, 12])).lines() == [

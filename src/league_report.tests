@@ -39,7 +39,7 @@ fn Form.turns(self) -> List<TurnCount> {
 test "a league names the highest rival that boarded first more often than its winner, if any" {
   turns = [each(Form.all), each(Form.all), each(Form.all), each(Form.all)].map(form => form.turns())
   entered = Lineup { names: ["a", "b\n", "c"], policies: List.filled(3, Policy([[1]])) }
-  lines = render(entered, 1, scores_of(turns)).lines()
+  lines = render(entered, 1, scores_of(turns, max_turns: 30)).lines()
   ending = lines[(lines.find_last_where(line => line == "") else panic("no verdict")) + 1..]
 
   names: List<Text> = ["a", "b\u{fffd}", "c", "shuffled queue"]

@@ -21,7 +21,7 @@ test "a race says that its winner is behind on average, exactly if it is" {
     + List.filled(losses, TurnCount(10 - lost_by))
     + [TurnCount(10)]
 
-  lines = conclusion(Policy([[1]]), Results(scores_of([ours, theirs]))).lines()
+  lines = conclusion(Policy([[1]]), Results(scores_of([ours, theirs], max_turns: 19))).lines()
   opening = "That goes by flights won. By average turns, as in a league,"
   expected: List<Text> = match lines[0] {
     "Your policy wins!" if losses * lost_by > wins * won_by => [

@@ -1,23 +1,17 @@
-type Turns = Int where 0 <= it <= 5
+import ./sample_scores { scores_of }
+
+const max_turns = 5
+
+type Turns = Int where 0 <= it <= max_turns
 type ThreeEntrants = List<[Turns; 3]> where it.size <= fleet.size / 2
 
-fn scores_of(flights: [[Turns; 3]]) -> List<Score> {
-  // The spare places hold a time that can't be recorded.
-  var rounds = List.filled(3, [TurnCount(99); fleet.size])
-  for flight, times in flights {
-    for entrant, turns in times { rounds[entrant][flight] = turns }
-  }
-
-  List.filled_by(3, entrant => {
-    var score = Score(entrant, 5)
-    score.record(rounds[entrant], rounds[..entrant], flights.size)
-    score
-  })
+fn by_entrant(flights: [[Turns; 3]]) -> List<List<TurnCount>> {
+  List.filled_by(3, entrant => flights.map(turns => TurnCount(turns[entrant])))
 }
 
 test "each pair's duel can be read from either side" (flights: ThreeEntrants) {
   (entrant, rival) = each((0, 1), (0, 2), (1, 0), (1, 2), (2, 0), (2, 1))
-  duel = duel_between(scores_of(flights), entrant, rival)
+  duel = duel_between(scores_of(by_entrant(flights), max_turns), entrant, rival)
   expect duel.wins == flights.count(turns => turns[entrant] < turns[rival])
   expect duel.ties == flights.count(turns => turns[entrant] == turns[rival])
   expect duel.losses == flights.count(turns => turns[entrant] > turns[rival])
@@ -27,7 +21,10 @@ test "adding two parts is the same as recording both" (
   first: ThreeEntrants,
   second: ThreeEntrants,
 ) {
-  var scores = scores_of(first)
-  for entrant, score in scores_of(second) { scores[entrant].add(score.trimmed()) }
-  expect scores == scores_of(first + second)
+  var scores = scores_of(by_entrant(first), max_turns)
+  for entrant, score in scores_of(by_entrant(second), max_turns) {
+    scores[entrant].add(score.trimmed())
+  }
+
+  expect scores == scores_of(by_entrant(first + second), max_turns)
 }

@@ -1,6 +1,5 @@
 import ./cabin { max_passengers }
 import ./duel { TurnCount }
-import ./fleet
 import ./sample_scores { scores_of }
 
 test "a race's winner needs a lead that luck can't explain" {
@@ -17,7 +16,9 @@ test "a race's winner needs a lead that luck can't explain" {
 }
 
 fn steady_race(ours: TurnCount, theirs: TurnCount, flights: Size) -> Verdict<Side> {
-  of_race(Results(scores_of([List.filled(flights, ours), List.filled(flights, theirs)])))
+  of_race(
+    Results(scores_of([List.filled(flights, ours), List.filled(flights, theirs)], max_turns: 3))
+  )
 }
 
 test "either side can win a race of ten flights, and neither one of nine" {
@@ -53,24 +54,13 @@ test "the largest leads don't overflow in 2^62 flights" {
   expect is_clearly_ahead(duel) == is_clear
 }
 
-// An entrant takes its usual turns on every flight of a round but the first.
+// An entrant takes its usual turns on all of 64 flights but the first.
 data Form { usual: TurnCount, first: TurnCount }
 
 fn steady(turns: TurnCount) -> Form { Form { usual: turns, first: turns } }
 
 fn verdict_among(forms: [Form]) -> Verdict<Size> {
-  rounds = forms.map(form => {
-    var round = [form.usual; fleet.size]
-    round[0] = form.first
-    round
-  })
-
-  scores = List.filled_by(forms.size, entrant => {
-    var score = Score(entrant, 1000)
-    score.record(rounds[entrant], rounds[..entrant], fleet.size)
-    score
-  })
-
+  scores = scores_of(forms.map(form => [form.first] + List.filled(63, form.usual)), max_turns: 1000)
   of_league(scores, standings.rank(scores.map(score => score.times.total_turns())))
 }
 
