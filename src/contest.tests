@@ -1,4 +1,5 @@
 import ./policy { Group }
+import ./sample_seeds { out_of_step_seed }
 import ./slow_cabin { simulate_boarding }
 
 type LowGroup = Int where 0 <= it < 4
@@ -74,10 +75,10 @@ fn boards_as_fleet(policies: [Policy], seed: u64) -> Bool {
   fleet_hub.fly(seed, 0, edit rounds)
 }
 
-// With this seed, flight 5's first draw is 0, which a fair pick among six has to throw away. The
-// same draw is flight 40's with the second seed, and so in the other half of the fleet.
+// The second seed moves the draw that's thrown away from flight 5 to flight 40, and so to the other
+// half of the fleet.
 test "so does one in which a flight's dice fall out of step" {
-  seed = u64(0x673b_8a0f_0f99_5632) -% each(u64(0), 35) *% 4 *% 0x9e37_79b9_7f4a_7c15
+  seed = out_of_step_seed -% each(u64(0), 35) *% 4 *% 0x9e37_79b9_7f4a_7c15
   expect not boards_as_fleet([Policy([[1, 2], [2, 1], [1, 1]])], seed)
   expect_same_as_slow_contest([[1, 2], [2, 1], [1, 1]], 100, seed)
 }
@@ -158,7 +159,7 @@ test "so does a league whose batches have several flights on the plain path, or 
 }
 
 test "so does a league in which a flight's dice fall out of step" {
-  (policies, seed) = (varied_policies([2, 2, 2], 3, 1), u64(0x673b_8a0f_0f99_5632))
+  (policies, seed) = (varied_policies([2, 2, 2], 3, 1), out_of_step_seed)
   expect not boards_as_fleet(policies, seed)
   expect_same_as_slow_races(policies, 100, seed)
 }

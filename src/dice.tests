@@ -1,4 +1,5 @@
 import random
+import ./sample_seeds { out_of_step_seed }
 
 type SmallSize = Int where 0 <= it <= 12
 type SmallSizes = List<SmallSize> where it.size <= 5
@@ -53,8 +54,7 @@ test "draws on each side of the line between two picks" {
 }
 
 test "a lane is out of step if its draw has to be thrown away, and only then" {
-  (seed, draw) =
-    each((u64(0x673b_8a0f_0f99_5632), u64(0)), (u64(0x24c3_12bc_5ca5_e410), u64(1) << 63))
+  (seed, draw) = each((out_of_step_seed, u64(0)), (u64(0x24c3_12bc_5ca5_e410), u64(1) << 63))
   expect first_draw(seed) == draw
   expect compare_shuffles(seed, 0, [6, 10]) == ([5], 1 << 5)
 

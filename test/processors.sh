@@ -37,5 +37,6 @@ for shape in 1x1 2x1 7x1 4x2 9x7 8x8 13x5 17x7 18x7 9x8 16x8 43x3 25x7 26x7 32x6
     --rows "${shape%x*}" --seats "${shape#*x}" -n 200 --seed 6
 done
 
-# With this seed, flight 5 has to throw a draw away (see src/contest.tests).
-expect_same_contest race outside-in --rows 3 --seats 2 -n 100 --seed $((0x673b8a0f0f995632))
+# With this seed, a flight has to throw a draw away.
+seed=$(sed -n 's/^pub const out_of_step_seed: u64 = //p' "$project/src/sample_seeds.tests" | tr -d _)
+expect_same_contest race outside-in --rows 3 --seats 2 -n 100 --seed $((${seed:?}))
