@@ -1,11 +1,7 @@
 #!/bin/sh
 # Runs the built program, $PROGRAM, on contests of a real size.
 set -eu
-
-fail() {
-  echo "$1"
-  exit 1
-}
+. "$(dirname "$0")/helpers.sh"
 
 # A million flights of 102 passengers take about a tenth of a second of processor time.
 timeout 20 "$PROGRAM" race back-to-front --seed 1 > first || fail "a million flights failed or were slow"
@@ -16,14 +12,9 @@ grep -q '^your policy  *999,571 ' first || fail "seed 1 gave different wins"
 grep -q '^shuffled queue  *20.60  *1.98  *13  *20  *24  *32$' first || fail "seed 1 gave different times"
 
 # So it does in cabins that are too large for a fleet, which use the bit set and the binary search.
-expect_report() {
-  "$PROGRAM" race back-to-front --rows "$2" --seats "$3" -n 20000 --seed 2027 > report
-  [ "$(cksum < report | cut -d ' ' -f 1)" = "$1" ] || fail "seed 2027 now gives: $(cat report)"
-}
-
-expect_report 3904647317 256 1
-expect_report 3895075694 256 2
-expect_report 3003403657 200 6
+expect_report 3904647317 race back-to-front --rows 256 --seats 1 -n 20000 --seed 2027
+expect_report 3895075694 race back-to-front --rows 256 --seats 2 -n 20000 --seed 2027
+expect_report 3003403657 race back-to-front --rows 200 --seats 6 -n 20000 --seed 2027
 
 "$PROGRAM" race back-to-front --seed 1 > again
 cmp first again

@@ -1,11 +1,7 @@
 #!/bin/sh
 # Runs the built program, $PROGRAM, on leagues of a real size.
 set -eu
-
-fail() {
-  echo "$1"
-  exit 1
-}
+. "$(dirname "$0")/helpers.sh"
 
 # With a million flights and no luck, everyone ties and keeps the order typed.
 "$PROGRAM" league steffen outside-in --rows 1 --seats 3 --seed 5 > report
@@ -51,7 +47,8 @@ timeout 30 "$PROGRAM" league $all --seed 2027 > league || fail "a million flight
 for policy in $all; do expect_as_raced "$policy" "$policy" --seed 2027; done
 
 # A seed that someone wrote down has to give the same league in later versions, and on one core.
-[ "$(cksum < league | cut -d ' ' -f 1)" = 47910239 ] || fail "seed 2027 now gives: $(cat league)"
+expect_report 47910239 league $all --seed 2027
+cmp report league
 
 if command -v taskset > /dev/null; then
   core=$(taskset -cp $$ | sed 's/.*: *\([0-9]*\).*/\1/')

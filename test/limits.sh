@@ -1,11 +1,7 @@
 #!/bin/sh
 # Runs the built program, $PROGRAM, on each side of its limits.
 set -eu
-
-fail() {
-  printf '%s\n' "$1"
-  exit 1
-}
+. "$(dirname "$0")/helpers.sh"
 
 # Takes the message, and then the program's arguments.
 expect_refusal() {
@@ -17,26 +13,18 @@ expect_refusal() {
     || fail "$*: expected '$message', but got exit code $code and '$(head -c 300 err)'"
 }
 
-# Takes the checksum of a race's report, whose numbers are as they were before there were limits,
-# and then the race's arguments.
-expect_report() {
-  expected=$1
-  shift
-  "$PROGRAM" race "$@" -n 1 --seed 1 > report
-  [ "$(cksum < report | cut -d ' ' -f 1)" = "$expected" ] || fail "race $* gave: $(cat report)"
-}
-
 # Prints a line that many times.
 repeat() { yes "$1" | head -n "$2"; }
 
 too_many='a cabin can have at most 1,000,000 passengers'
 
-expect_report 2949119594 free-for-all --rows 1 --seats 1000000
-expect_report 1823606786 outside-in --rows 166666
+# These reports' numbers are as they were before there were limits.
+expect_report 2949119594 race free-for-all --rows 1 --seats 1000000 -n 1 --seed 1
+expect_report 1823606786 race outside-in --rows 166666 -n 1 --seed 1
 
 # Empty seats don't count.
 { repeat '1 . | . 2' 500000; echo '. .'; } > full.txt
-expect_report 630338357 full.txt
+expect_report 630338357 race full.txt -n 1 --seed 1
 
 { cat full.txt; echo 3; } > over.txt
 expect_refusal "over.txt: $too_many" race over.txt -n 1
@@ -65,8 +53,8 @@ too_long='a seat map can have at most 32,000,000 bytes'
 
 # Every byte counts: a byte order mark, a comment, both halves of a CR LF, and blank lines.
 { printf '\357\273\277# two\r\n2\r\n1\r\n'; repeat '' 31999984; } > longest.txt
-expect_report 578538219 longest.txt
-expect_report 974360270 - < longest.txt
+expect_report 578538219 race longest.txt -n 1 --seed 1
+expect_report 974360270 race - -n 1 --seed 1 < longest.txt
 
 echo >> longest.txt
 expect_refusal "longest.txt: $too_long" race longest.txt -n 1

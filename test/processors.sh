@@ -2,6 +2,7 @@
 # A seed has to give the same contest on any processor. A program holds several versions of its
 # vector code, and a machine runs only the widest that it can, so this builds the narrower ones too.
 set -eu
+. "$(dirname "$0")/helpers.sh"
 
 project=$(cd "$(dirname "$0")/.." && pwd)
 here=$(pwd)
@@ -9,7 +10,7 @@ here=$(pwd)
 build() {
   name=$1
   shift
-  (cd "$project" && stet build "$@" -o "$here/$name") > log 2>&1 || { cat log; exit 1; }
+  (cd "$project" && stet build "$@" -o "$here/$name") > log 2>&1 || fail "$(cat log)"
 }
 
 build widest
@@ -22,7 +23,7 @@ expect_same_contest() {
   ./widest "$@" > expected
   for other in no-avx512 no-vectors; do
     "./$other" "$@" > actual
-    diff expected actual || { echo "$* differs in the build with $other"; exit 1; }
+    diff expected actual || fail "$* differs in the build with $other"
   done
 }
 

@@ -1,6 +1,7 @@
 #!/bin/sh
 # Tests the output and exit codes of the built program, $PROGRAM. It runs in an empty folder.
 set -eu
+. "$(dirname "$0")/helpers.sh"
 
 # Runs a command, saves what it prints in the files out and err, and checks its exit code.
 expect_exit() {
@@ -8,14 +9,12 @@ expect_exit() {
   shift
   code=0
   "$@" > out 2> err || code=$?
-  if [ "$code" != "$expected_code" ]; then
-    echo "$*: expected exit code $expected_code, but got $code: $(cat err)"
-    exit 1
-  fi
+  [ "$code" = "$expected_code" ] \
+    || fail "$*: expected exit code $expected_code, but got $code: $(cat err)"
 }
 
 expect_text() {
-  grep -qF -- "$2" "$1" || { echo "expected '$2' in $1, but got: $(cat "$1")"; exit 1; }
+  grep -qF -- "$2" "$1" || fail "expected '$2' in $1, but got: $(cat "$1")"
 }
 
 printf '2 2 | 2 2\n1 1 | 1 1\n' > zones.txt
