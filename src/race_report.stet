@@ -2,8 +2,8 @@
 import printf
 import unicode
 import ./chart
-import ./contest { Results }
 import ./policy { Policy }
+import ./results { Results }
 import ./verdict { Side, Verdict }
 import ./wording { shuffled_label }
 

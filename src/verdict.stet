@@ -2,8 +2,8 @@
 //
 // A race goes by flights won and a league by total turns, but both ask the same question: is the
 // lead more than luck could explain?
-import ./contest { Results }
 import ./duel { Duel }
+import ./results { Results }
 import ./score { Score, duel_between }
 import ./standings { Standing }
 
