@@ -3,18 +3,16 @@
 part proofs/contest
 
 import parallel
-import random
+import ./airport { Airport }
 import ./cabin { Passenger }
-import ./duel { Duel, TurnCount, leads_of }
-import ./field { Field }
+import ./field { Field, are_scores, blank_scores, is_score, times_join }
 import ./fleet
 import ./flights { Flight, Setup }
 import ./gate { Gate, holds_everyone_once, is_in_group_order }
-import ./hub { Hub }
+import ./hub
 import ./policy { Policy }
 import ./results { Results }
-import ./score { Round, Score, TrimmedScore, duel_between }
-import ./scorer { Scorer }
+import ./score { Score, TrimmedScore, duel_between }
 import ./shuffles { shuffled, stream_for }
 import ./times { Times }
 import ./verdict { is_clearly_ahead }
@@ -26,127 +24,6 @@ const max_batches = 64
 
 // Setting up a batch allocates, so more flights mustn't mean ever more batches.
 type BatchCount = Int where 1 <= it <= max_batches
-
-// This is the entrant's score for just the flights numbered first..end, down to each count.
-pub spec fn is_score(
-  score: Score,
-  field: Field,
-  entrant: Int,
-  seed: u64,
-  first: Int,
-  end: Int,
-) -> Bool {
-  score.flights() == end - first
-    and score.times.describes(field.times(entrant, seed, first, end))
-    and score.duels.size == entrant
-    and every rival, duel in score.duels {
-      duel.describes(field.leads(entrant, rival, seed, first, end))
-    }
-}
-
-// Every entrant has its score, with a count for each time up to the number of passengers.
-pub spec fn are_scores(scores: [Score], field: Field, seed: u64, first: Int, end: Int) -> Bool {
-  scores.size == field.policy_gates.size + 1 and every entrant, score in scores {
-    is_score(score, field, entrant, seed, first, end)
-      and score.times.flights_taking.size == field.cabin.row_of.size + 1
-  }
-}
-
-// This is inline for the prover, which otherwise can't assume that the lists fit in memory.
-inline fn blank_scores(field: Field) -> List<Score> {
-  List.filled_by(field.entrant_count(), entrant => Score(entrant, field.cabin.passenger_count()))
-}
-
-// All that a flight needs. Each batch has its own, and uses it for flight after flight.
-type Airport {
-  field: read Field,
-  hub: Hub?,
-  scorer: Scorer,
-  queue: List<Passenger>,
-  rounds: List<Round>,
-}
-  claim if @hub is some(fleet_hub) { fleet_hub.field == @field }
-  claim @scorer.cabin == @field.cabin and @queue.size == @field.cabin.row_of.size
-  claim @rounds.size == @field.policy_gates.size + 1
-
-fn Airport.new(field: Field, take fleet_hub: Hub?) -> Airport {
-  proved require if fleet_hub is some(given) { given.field == field }
-  claim result.field == field
-
-  Airport {
-    field,
-    hub: fleet_hub,
-    scorer: Scorer(field.cabin),
-    queue: List.filled(field.cabin.passenger_count(), Passenger(0)),
-    rounds: List.filled(field.entrant_count(), [TurnCount(0); fleet.size]),
-  }
-}
-
-// Boards the flights numbered first..end. Each has its own stream of random numbers, so its result
-// doesn't depend on which batch it's in.
-fn Airport.fly(edit self, seed: u64, first: Int, end: Int, edit scores: [Score]) {
-  require 0 <= first <= end
-  proved require are_scores(scores, @field, seed, first, first)
-  claim are_scores(scores, old @field, seed, first, end)
-  claim never allocates
-
-  var next = first
-  while next < end {
-    invariant are_scores(scores, @field, seed, first, next)
-
-    count = min(end - next, fleet.size)
-    @board_round(seed, next, count)
-    for entrant, own in @rounds {
-      invariant every other, score in scores {
-        score.times.flights_taking.size == @queue.size + 1
-          and is_score(
-            score,
-            @field,
-            other,
-            seed,
-            first,
-            if other < entrant { next + count } else { next },
-          )
-      }
-
-      spec earlier = scores[entrant]
-      scores[entrant].record(own, @rounds[..entrant], count)
-      proof add_round(earlier, scores[entrant], @rounds, @field, entrant, seed, first, next, count)
-    }
-
-    next += count
-  }
-}
-
-// Fills the rounds with `count` flights, which board as a fleet if they can.
-fn Airport.board_round(edit self, seed: u64, first: Int, count: Size) {
-  proved require 0 <= first, first + count <= Int.max_value(), count <= fleet.size
-  claim every entrant, round in @rounds { @field.is_round(round, entrant, seed, first, count) }
-  claim @field == old @field
-
-  if edit @hub is some(fleet_hub) and fleet_hub.fly(seed, first, edit @rounds) { return }
-
-  for at in 0..count {
-    invariant every entrant, round in @rounds { @field.is_round(round, entrant, seed, first, at) }
-
-    var rng = random.stream(seed, first + at)
-
-    // The shuffled queue draws first, and each policy goes on from there with a copy. So all
-    // policies for one cabin meet the same queues, and none of them affects another.
-    @field.open_gate.line_up(edit rng, edit @queue)
-    @rounds[@field.policy_gates.size][at] = @scorer.turns(@queue)
-    for entrant, policy_gate in @field.policy_gates {
-      invariant every other, round in @rounds {
-        is_done = other < entrant or other == @field.policy_gates.size
-        @field.is_round(round, other, seed, first, at + Int(is_done))
-      }
-
-      var own_rng = copy rng
-      policy_gate.line_up(edit own_rng, edit @queue)
-      @rounds[entrant][at] = @scorer.turns(@queue)
-    }
-  }
-}
 
 // The policy's own cabin and groups, and an opponent that has the same passengers in one group.
 pub spec fn setup_for(policy: Policy) -> Setup {

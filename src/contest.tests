@@ -1,3 +1,5 @@
+import random
+import ./duel { TurnCount }
 import ./policy { Group }
 import ./sample_seeds { out_of_step_seed }
 import ./slow_cabin { simulate_boarding }

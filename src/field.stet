@@ -4,7 +4,7 @@ import ./cabin { Cabin, max_passengers }
 import ./flights { Setup }
 import ./gate { Gate, after_spans, every_queue_is_legal }
 import ./policy { Policy }
-import ./score { Round }
+import ./score { Round, Score }
 import ./shuffles { stream_for }
 
 pub type Field {
@@ -71,4 +71,40 @@ pub spec fn Field.is_round(
   count: Int,
 ) -> Bool {
   count <= round.size and every at in 0..count { round[at] == @turns(entrant, seed, first + at) }
+}
+
+pub proof fn times_join(field: Field, entrant: Int, seed: u64, first: Int, middle: Int, end: Int) {
+  require first <= middle <= end
+  claim field.times(entrant, seed, first, end)
+    == field.times(entrant, seed, first, middle) + field.times(entrant, seed, middle, end)
+}
+
+// This is the entrant's score for just the flights numbered first..end, down to each count.
+pub spec fn is_score(
+  score: Score,
+  field: Field,
+  entrant: Int,
+  seed: u64,
+  first: Int,
+  end: Int,
+) -> Bool {
+  score.flights() == end - first
+    and score.times.describes(field.times(entrant, seed, first, end))
+    and score.duels.size == entrant
+    and every rival, duel in score.duels {
+      duel.describes(field.leads(entrant, rival, seed, first, end))
+    }
+}
+
+// Every entrant has its score, with a count for each time up to the number of passengers.
+pub spec fn are_scores(scores: [Score], field: Field, seed: u64, first: Int, end: Int) -> Bool {
+  scores.size == field.policy_gates.size + 1 and every entrant, score in scores {
+    is_score(score, field, entrant, seed, first, end)
+      and score.times.flights_taking.size == field.cabin.row_of.size + 1
+  }
+}
+
+// This is inline for the prover, which otherwise can't assume that the lists fit in memory.
+pub inline fn blank_scores(field: Field) -> List<Score> {
+  List.filled_by(field.entrant_count(), entrant => Score(entrant, field.cabin.passenger_count()))
 }
