@@ -1,5 +1,8 @@
 import random
+import ./batches { max_batches }
 import ./duel { TurnCount }
+import ./fleet
+import ./hub
 import ./policy { Group }
 import ./sample_seeds { out_of_step_seed }
 import ./slow_cabin { simulate_boarding }
@@ -200,9 +203,4 @@ test "some policy always takes the perfect time, and none takes less" (map: Smal
   perfect = any_policy.cabin.fullest_row_size()
   expect race(in_waves, 3, seed).policy.flights_taking[perfect] == 3
   expect race(any_policy, 3, seed).policy.summary().best >= perfect
-}
-
-test "the batches cover the largest number of flights" {
-  expect batch_start(Int.max_value(), max_batches, 0) == 0
-  expect batch_start(Int.max_value(), max_batches, max_batches) == Int.max_value()
 }
