@@ -2,12 +2,13 @@
 part proofs/airport
 
 import random
-import ./cabin { Passenger }
-import ./duel { Duel, TurnCount, leads_of }
+import ./cabin { Passenger, TurnCount }
+import ./duel { Duel, leads_of }
 import ./field { Field, are_scores, is_score, times_join }
 import ./fleet
 import ./hub { Hub }
-import ./score { Round, Score }
+import ./round { Round }
+import ./score { Score }
 import ./scorer { Scorer }
 
 // All that a flight needs, which is used for flight after flight. The scorer and the queue are the

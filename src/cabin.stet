@@ -4,6 +4,9 @@ part proofs/cabin
 // Empty seats don't count toward this.
 pub const max_passengers = 1_000_000
 
+// Someone sits down in every turn, so no flight takes more turns than it has passengers.
+pub type TurnCount = Int where 0 <= it <= max_passengers
+
 // Passengers are numbered from 0 in seat order, from the front of the cabin to the back.
 pub type Passenger = Size
 

@@ -1,6 +1,6 @@
 import random
 import ./batches { max_batches }
-import ./duel { TurnCount }
+import ./cabin { TurnCount }
 import ./fleet
 import ./hub
 import ./policy { Group }

@@ -1,9 +1,6 @@
 // How one entrant did against another, flight by flight. Its lead on a flight is how many fewer
 // turns it took, which may be negative.
-import ./cabin { max_passengers }
-
-// Someone sits down in every turn, so no flight takes more turns than it has passengers.
-pub type TurnCount = Int where 0 <= it <= max_passengers
+import ./cabin { TurnCount, max_passengers }
 
 pub type Duel {
   pub readonly wins: Int = 0,

@@ -4,7 +4,8 @@ import ./cabin { Cabin, max_passengers }
 import ./flights { Setup }
 import ./gate { Gate, after_spans, every_queue_is_legal }
 import ./policy { Policy }
-import ./score { Round, Score }
+import ./round { Round }
+import ./score { Score }
 import ./shuffles { stream_for }
 
 pub type Field {

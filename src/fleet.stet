@@ -27,9 +27,6 @@ pub spec fn ranks_of(queue: [Passenger], rank_of: [Rank]) -> [Rank] {
   queue.map(passenger => rank_of.get(passenger) else 0)
 }
 
-// How many turns each flight took to board.
-pub type Turns = [u16; size]
-
 // The first has the dice for the first half of the lanes.
 pub type FleetDice = [Dice; 2]
 

@@ -10,7 +10,8 @@ part proofs/fleet_counts
 
 import cpu/simd512
 import ./chains { longest_chain }
-import ./fleet { Rank, Ranks, Turns, nobody, queue_in }
+import ./fleet { Rank, Ranks, nobody, queue_in }
+import ./round { NarrowRound }
 
 const max_bands = 4
 const max_count = 7
@@ -66,7 +67,7 @@ pub fn for_ranks(rank_of: [Rank]) -> RowCounts? {
 }
 
 // Returns how many turns each queue takes to board.
-pub simd fn RowCounts.count_piles(self, queues: [Ranks]) -> Turns {
+pub simd fn RowCounts.count_piles(self, queues: [Ranks]) -> NarrowRound {
   proved require every lane in 0..fleet.size { is_permutation(queue_in(queues, lane), @rank_of) }
   claim every lane in 0..fleet.size {
     result[lane] == longest_chain(queue_in(queues, lane), nobody)

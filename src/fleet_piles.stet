@@ -8,12 +8,13 @@ import masks
 import cpu/simd512
 import ./chains { longest_chain }
 import ./dice { max_places }
-import ./fleet { Ranks, Turns, nobody, queue_in }
+import ./fleet { Ranks, nobody, queue_in }
+import ./round { NarrowRound }
 
 const piles_per_pass = 6
 
 // Returns how many turns each queue takes to board, and uses the queues up.
-pub simd fn count_piles(edit queues: [Ranks]) -> Turns {
+pub simd fn count_piles(edit queues: [Ranks]) -> NarrowRound {
   require queues.size <= max_places
   claim every lane in 0..fleet.size {
     result[lane] == longest_chain(queue_in(old queues, lane), nobody)

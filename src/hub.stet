@@ -7,20 +7,20 @@ import ./cabin { Cabin, Passenger, Row }
 import ./chains { beyond_all_rows, longest_chain }
 import ./dice
 import ./field { Field }
-import ./fleet { FleetDice, Rank, Ranks, Turns, are_ranks_for, nobody, queue_in, ranks_of }
+import ./fleet { FleetDice, Rank, Ranks, are_ranks_for, nobody, queue_in, ranks_of }
 import ./fleet_counts { RowCounts }
 import ./fleet_gate { FleetGate }
 import ./fleet_piles
 import ./gate { Gate, Span, after_spans, every_queue_is_legal, lined_up }
 import ./patience
-import ./score { Round }
+import ./round { NarrowRound, Round, widen }
 import ./shuffles { stream_for }
 import ./swapping { Benches }
 import ./tracing
 
 // A policy that leaves nothing to chance is only timed once. Nobody draws after a policy, so
 // skipping its draws changes nothing else.
-type PolicySide = fixed(Turns) | drawn(FleetGate)
+type PolicySide = fixed(NarrowRound) | drawn(FleetGate)
 
 // Where a fleet's queues are lined up and timed, for one entrant after another.
 type Lounge {
@@ -122,7 +122,7 @@ pub fn Hub.fly(edit self, seed: u64, first_flight: Int, edit rounds: [Round]) ->
     proof_only(@field.open_gate),
     proof_only(@field.cabin),
   ) else return false
-  fill_round(edit rounds[@policy_sides.size], shuffled)
+  widen(shuffled, edit rounds[@policy_sides.size])
   for entrant, side in @policy_sides {
     invariant @lounge.rank_of == old @lounge.rank_of
 
@@ -155,16 +155,10 @@ pub fn Hub.fly(edit self, seed: u64, first_flight: Int, edit rounds: [Round]) ->
       turns[lane] == @field.turns(entrant, seed, first_flight + lane)
     }
 
-    fill_round(edit rounds[entrant], turns)
+    widen(turns, edit rounds[entrant])
   }
 
   true
-}
-
-fn fill_round(edit round: Round, turns: Turns) {
-  claim every lane in 0..fleet.size { round[lane] == turns[lane] }
-
-  for lane in 0..fleet.size { round[lane] = turns[lane] }
 }
 
 // Lines up a gate's queues, and times them. Returns none if the dice are out of step.
@@ -174,7 +168,7 @@ fn Lounge.board(
   edit both_dice: FleetDice,
   gate: ProofOnly<Gate>,
   cabin: ProofOnly<Cabin>,
-) -> Turns? {
+) -> NarrowRound? {
   proved require are_ranks_for(@rank_of, cabin.row_of), stands_for(fast, gate, @rank_of)
   claim if result is some(turns) {
     every lane in 0..fleet.size {
@@ -193,7 +187,7 @@ fn Lounge.board(
 }
 
 // Times the queues, by the fastest method that suits the cabin.
-fn Lounge.turns(edit self) -> Turns {
+fn Lounge.turns(edit self) -> NarrowRound {
   proved require every lane in 0..fleet.size { is_permutation(queue_in(@queues, lane), @rank_of) }
   claim every lane in 0..fleet.size {
     result[lane] == longest_chain(queue_in(old @queues, lane), nobody)

@@ -1,5 +1,5 @@
+import ./cabin { TurnCount }
 import ./contest { league }
-import ./duel { TurnCount }
 import ./policy { Policy }
 import ./sample_scores { scores_of }
 

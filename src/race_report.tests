@@ -1,4 +1,4 @@
-import ./duel { TurnCount }
+import ./cabin { TurnCount }
 import ./sample_scores { scores_of }
 
 test "a share is never rounded to none or all" {

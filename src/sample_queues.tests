@@ -1,6 +1,7 @@
 // Queues for trying a fleet's scorers, and their times by the slow simulation.
 import random
-import ./fleet { Rank, Ranks, Turns }
+import ./fleet { Rank, Ranks }
+import ./round { NarrowRound }
 import ./slow_cabin { simulate_boarding }
 
 // Gives each lane another order of these passengers. The even lanes start from the best order and
@@ -17,7 +18,7 @@ pub fn varied_queues(ranks: [Rank], seed: u64) -> List<Ranks> {
   queues
 }
 
-pub fn simulated_turns(queues: [Ranks]) -> Turns {
+pub fn simulated_turns(queues: [Ranks]) -> NarrowRound {
   var turns = [u16(0); fleet.size]
   for lane in 0..fleet.size {
     turns[lane] = u16(simulate_boarding(queues.map(ranks => Size(ranks[lane]))))

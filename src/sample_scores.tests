@@ -1,5 +1,5 @@
 // Times and scores for flights whose turns a test chooses.
-import ./duel { TurnCount }
+import ./cabin { TurnCount }
 import ./fleet
 import ./score { Score }
 import ./times { Times }

@@ -1,11 +1,9 @@
 // How one entrant has done over many flights. A contest has a list of these, in which each pair's
 // duel is kept by the later of the two.
-import ./duel { Duel, TurnCount, leads_of }
+import ./duel { Duel, leads_of }
 import ./fleet
+import ./round { Round }
 import ./times { Times, TrimmedTimes }
-
-// An entrant's turns on a run of flights, which are recorded together.
-pub type Round = [TurnCount; fleet.size]
 
 pub type Score { pub readonly times: Times, pub readonly duels: List<Duel> }
   // Each flight has one time, and one outcome against each earlier entrant.

@@ -1,3 +1,4 @@
+import ./cabin { TurnCount }
 import ./sample_scores { scores_of }
 
 const max_turns = 5

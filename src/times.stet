@@ -1,6 +1,6 @@
 // The boarding times of many flights. They're kept as exact counts, so that parts of a contest can
 // be added together in any order, and nothing is rounded until it's reported.
-import ./duel { TurnCount }
+import ./cabin { TurnCount }
 
 // `flights_taking[t]` is the number of flights that boarded in t turns.
 pub type Times { pub readonly flights_taking: List<Int> }

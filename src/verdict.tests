@@ -1,5 +1,4 @@
-import ./cabin { max_passengers }
-import ./duel { TurnCount }
+import ./cabin { TurnCount, max_passengers }
 import ./sample_scores { scores_of }
 
 test "a race's winner needs a lead that luck can't explain" {
