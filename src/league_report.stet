@@ -14,7 +14,7 @@ type Entrant { number: Size, place: Int, name: Text, group_count: Size, summary:
 // The scores are the policies', and then the shuffled queue's.
 pub fn render(lineup: Lineup, seed: u64, scores: [Score]) -> Text {
   cabin = lineup.policies[0].cabin
-  in_order = standings.rank(scores.map(score => score.times.total_turns()))
+  in_order = standings.from_totals(scores.map(score => score.times.total_turns()))
   entrants = in_order.map(standing => Entrant {
     number: standing.entrant,
     place: standing.place,

@@ -3,7 +3,7 @@
 pub data Standing { place: Int, entrant: Size }
 
 // Takes each entrant's total turns, and lists the entrants from the fewest to the most.
-pub fn rank(totals: [i128]) -> List<Standing> {
+pub fn from_totals(totals: [i128]) -> List<Standing> {
   claim result.size == totals.size and every standing in result { standing.entrant < totals.size }
   claim every entrant in 0..totals.size { result.any(standing => standing.entrant == entrant) }
 

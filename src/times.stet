@@ -139,16 +139,16 @@ fn Times.average(self, measure: fn(F64) -> F64) -> F64 {
   total / F64(@flights())
 }
 
-// Returns the fewest turns in which at least `rank` of the flights had boarded.
-fn Times.nth_fastest(self, rank: Int) -> Size {
-  proved require rank > 0
-  claim 0 <= @within(result - 1) < rank <= @within(result) <= @flights_taking.sum()
+// Returns the fewest turns in which at least n of the flights had boarded.
+fn Times.nth_fastest(self, n: Int) -> Size {
+  proved require n > 0
+  claim 0 <= @within(result - 1) < n <= @within(result) <= @flights_taking.sum()
 
   var boarded = 0
   for turns, flights in @flights_taking {
     boarded += flights
-    if boarded >= rank { return turns }
+    if boarded >= n { return turns }
   }
 
-  panic("the rank is at most the number of flights")
+  panic("n is at most the number of flights")
 }

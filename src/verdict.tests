@@ -60,7 +60,7 @@ fn steady(turns: TurnCount) -> Form { Form { usual: turns, first: turns } }
 
 fn verdict_among(forms: [Form]) -> Verdict<Size> {
   scores = scores_of(forms.map(form => [form.first] + List.filled(63, form.usual)), max_turns: 1000)
-  of_league(scores, standings.rank(scores.map(score => score.times.total_turns())))
+  of_league(scores, standings.from_totals(scores.map(score => score.times.total_turns())))
 }
 
 test "an entrant wins if it's clearly ahead of every rival, wherever it's listed" {
