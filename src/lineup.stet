@@ -67,9 +67,8 @@ fn on_first_map(
   take first: FirstMap,
   take later_maps: List<LaterMap>,
 ) -> List<Policy> {
-  claim if succeeds {
-    every policy in result { policy.cabin == (old first).map.policy.cabin }
-  }
+  spec cabin = (old first).map.policy.cabin
+  claim if succeeds { result.all(policy => policy.cabin == cabin) }
 
   for LaterMap { at, policy } in later_maps {
     if policy.cabin.first_different_row(first.map.policy.cabin) is some(row) {
@@ -79,6 +78,11 @@ fn on_first_map(
 
   var policies = built_in.fitted_to(built_ins, first.map)
   policies.insert(first.at, first.map.into_policy())
-  for later in take later_maps { policies.insert(later.at, later.policy) }
+  for later in take later_maps {
+    invariant policies.all(policy => policy.cabin == cabin)
+
+    policies.insert(later.at, later.policy)
+  }
+
   policies
 }
