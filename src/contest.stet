@@ -1,5 +1,20 @@
-// Races policies against each other and a completely shuffled queue, over many flights and on all
-// cores. A race is a league of one policy.
+// Races policies against each other and a completely shuffled queue. A race is a league of one
+// policy. This module has the two ways in, `race` and `league`, and the main claims about them.
+//
+// The work is done by these parts, from the outside in:
+// - The Field (src/field.stet) is who's in the contest: the cabin, and a Gate for each entrant,
+//   which lines up its queues. There's only one, and it never changes.
+// - A batch (src/batches.stet) is a run of the flights. Batches fly on all cores, and then their
+//   Scores (src/score.stet) are added up.
+// - An Airport (src/airport.stet) flies one batch. It reads the Field, fills a Round of up to 64
+//   flights for each entrant, and records those in the Scores.
+// - An Airport has a Hub (src/hub.stet) if the cabin is small enough. The Hub fills the Rounds with
+//   a fleet, which is 64 flights in the lanes of a vector. If there's no Hub, or in the very rare
+//   case that a random number has to be drawn again, the Airport takes the plain path, a flight at
+//   a time.
+// - A Hub's Lounge is its working space, where one entrant after another is lined up and timed.
+//
+// src/flights.stet says what each flight should come to, and both paths are proved to give that.
 part proofs/contest
 
 import ./airport { Airport }

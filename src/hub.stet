@@ -1,4 +1,9 @@
-// Boards a whole fleet of flights: every entrant's queues, and their times.
+// Boards a whole fleet of flights: all the queues, and their times. Each step has its module:
+// - Random picks are the library generator's, made in 16-bit pieces (src/dice.stet).
+// - A group of up to 192 is shuffled by tracing each place back to its passenger
+//   (src/tracing.stet), and a larger one by swaps (src/swapping.stet).
+// - A cabin of up to 33 rows of 7 is timed by a count of the piles' tops in each row
+//   (src/fleet_counts.stet), and any other on six piles at a time (src/fleet_piles.stet).
 part proofs/hub
 
 import random { Rng }
