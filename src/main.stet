@@ -1,8 +1,7 @@
 // boarding race POLICY | league POLICY POLICY... | list | show NAME [--cabin MAP]
 //
-// Reads the command line, runs the command, and prints its output or its refusal. A race or a
-// league gets its policies from src/lineup.stet, flies them in src/contest.stet, and words a
-// report.
+// Reads the command line, runs the command, and prints its output or its refusal. A contest gets
+// its policies from src/lineup.stet, flies them in src/contest.stet, and words a report.
 import cli
 import io
 import system
@@ -11,8 +10,8 @@ import ./contest { FlightCount }
 import ./input { Source, name_of }
 import ./league_report
 import ./lineup { Lineup }
-import ./refusal { Refusal }
 import ./race_report
+import ./refusal { Refusal }
 import ./seat_map { TooLong, max_map_bytes }
 import ./shown_map
 import ./typed_count { TypedCount }

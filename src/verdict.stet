@@ -20,6 +20,8 @@ const clear_deviations = 3
 // it's the same on every flight. So this is the fewest flights in which anyone can win.
 pub const min_flights = clear_deviations * clear_deviations + 1
 
+claim min_flights == 10
+
 // Takes the sum of an entrant's leads on each flight, and the sum of their squares. Between equals,
 // the first has a standard deviation of the square root of the second.
 fn is_beyond_luck(total_lead: i128, squared_leads: i128) -> Bool {
