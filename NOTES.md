@@ -41,18 +41,20 @@ These hold for a race and a league alike.
   on each flight, is more than nine times the sum of their squares. It wins if it's clearly ahead of
   all.
 - A contest with no winner is "Too close to call", and a league names the highest rival that its top
-  entrant isn't clearly ahead of. With fewer than 10 flights, it's "Too few flights to call" instead.
+  entrant isn't clearly ahead of. With fewer than 10 flights, it's "Too few flights to call"
+  instead.
 - A league's standings go by exact total turns. Equal totals share a place (1, 1, 3) and keep the
   order typed, with the shuffled queue last.
 
 ### Reports
-- The standard deviation divides by the number of flights. The median and "95% within" are the fewest
-  turns in which at least that share of the flights had boarded.
+- The standard deviation divides by the number of flights. The median and "95% within" are the
+  fewest turns in which at least that share of the flights had boarded.
 - A share is only shown as 0.0% or 100.0% if it's exactly that.
 - The histograms share one scale and have at most 30 lines, so a line may cover several turns. A dot
   marks flights that are too few to draw.
-- A league with both a map and a built-in policy has `Built-in policies fitted to MAP` in its heading,
-  between its passengers and its flights. MAP is the first map's name, as the standings show it.
+- A league with both a map and a built-in policy has `Built-in policies fitted to MAP` in its
+  heading, between its passengers and its flights. MAP is the first map's name, as the standings
+  show it.
 
 ### Seat maps and cabins
 - A group is a whole number from 0 to 2^63 - 1, and gaps between groups mean nothing.
@@ -62,26 +64,26 @@ These hold for a race and a league alike.
   the smaller cabin, and the report's heading gives the counts.
 - A built-in cabin has one aisle, with the extra seat of an odd row on its right.
 - A fitted built-in policy gives each seat the group that `show` gives its row and position, in a
-  cabin with the map's number of rows and that row's number of seats. Empty rows and seats count, and
-  bars don't. That holds even where `show` would refuse so large a cabin.
+  cabin with the map's number of rows and that row's number of seats. Empty rows and seats count,
+  and bars don't. That holds even where `show` would refuse so large a cabin.
 - `show --cabin` prints `# Fitted to MAP` between `show`'s two comments. MAP is `standard input`, or
-  the name byte for byte as typed, with U+FFFD for each CR or LF. Then come the map's rows, with their
-  seats and bars one space apart, and an LF after each. Groups and periods are right-aligned to the
-  largest group printed, and bars aren't padded. The map's own groups, comments and blank lines are
-  dropped.
+  the name byte for byte as typed, with U+FFFD for each CR or LF. Then come the map's rows, with
+  their seats and bars one space apart, and an LF after each. Groups and periods are right-aligned
+  to the largest group printed, and bars aren't padded. The map's own groups, comments and blank
+  lines are dropped.
 
 ### The command line and refusals
 - A seed is from 0 to 2^64 - 1.
-- A policy can't enter a league twice, but only one that's typed the same counts, so `a.txt` can meet
-  `./a.txt`.
+- A policy can't enter a league twice, but only one that's typed the same counts, so `a.txt` can
+  meet `./a.txt`.
 - A map with several faults is refused for too many bytes first, then for its first bad word, and
   then for its number of passengers. A map that's too long isn't read to its end.
 - A refusal quotes a bad word's first 40 bytes, with `...` after the closing quotation mark if there
   are more. A byte outside printable ASCII is shown as `\x` and two lowercase hex digits, even in
   valid UTF-8. The others, including `\` and `"`, are shown as they are.
-- A league with several faults is refused for an option that can't be read first, then for its number
-  of policies, the first that's entered twice, the first bad map, `--rows` or `--seats`, and last for
-  the first map whose cabin differs, with the first row that does.
+- A league with several faults is refused for an option that can't be read first, then for its
+  number of policies, the first that's entered twice, the first bad map, `--rows` or `--seats`, and
+  last for the first map whose cabin differs, with the first row that does.
 - `show --cabin` with several faults is refused for an option that can't be read first, then for an
   unknown policy, `--rows` or `--seats`, a missing or bad map, and last for a fitted map of over
   32,000,000 bytes, counting its comments.
