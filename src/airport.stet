@@ -48,6 +48,7 @@ pub fn Airport.fly(edit self, seed: u64, first: Int, end: Int, edit scores: [Sco
 
   var next = first
   while next < end {
+    // The scores have just the flights that have boarded so far.
     invariant are_scores(scores, @field, seed, first, next)
 
     count = min(end - next, fleet.size)

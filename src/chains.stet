@@ -24,14 +24,8 @@ pub proof fn turns_are_longest_chain(rows: [Int], limit: Int) {
 
   if rows.size > 0 {
     a_turn_shortens_chains(rows, limit)
-    waiting_rows_are_before(rows, limit)
     turns_are_longest_chain(after_one_turn(rows), limit)
   }
-}
-
-proof fn waiting_rows_are_before(rows: [Int], limit: Int) {
-  require every row in rows { row < limit }
-  claim every row in after_one_turn(rows) { row < limit }
 }
 
 proof fn a_turn_shortens_chains(rows: [Int], limit: Int) {

@@ -129,8 +129,6 @@ pub fn Hub.fly(edit self, seed: u64, first_flight: Int, edit rounds: [Round]) ->
   ) else return false
   widen(shuffled, edit rounds[@policy_sides.size])
   for entrant, side in @policy_sides {
-    invariant @lounge.rank_of == old @lounge.rank_of
-
     // The shuffled queue's round is filled, and so are the earlier policies'.
     invariant @field.is_round(
       rounds[@policy_sides.size],

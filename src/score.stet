@@ -46,8 +46,10 @@ pub fn Score.record(edit self, own: Round, earlier: [Round], count: Size) {
 
   @times.record_all(own[..count])
   for rival, theirs in earlier {
-    // Just the duels before this one have had the round added.
+    // The duels from this one on are as they were.
     invariant every later in rival..earlier.size { @duels[later] == (old @duels)[later] }
+
+    // Those before it have had the round added.
     invariant every done in 0..rival {
       @duels[done].has_added((old @duels)[done], leads_of(own[..count], earlier[done][..count]))
     }

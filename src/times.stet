@@ -49,6 +49,8 @@ pub fn Times.record_all(edit self, flown: [TurnCount]) {
 
   for at, taken in flown {
     invariant @flights_taking.sum() == (old @flights_taking).sum() + at
+
+    // Each flight so far has been added to the count for its time.
     invariant every turns: Int {
       @taking(turns) == (old self).taking(turns) + flown[..at].count(each => each == turns)
     }

@@ -79,11 +79,6 @@ proof fn flights_decide_results(one: Results, other: Results, flown: [Flight], m
   require one.describes(flown), one.goes_up_to(most_turns)
   require other.describes(flown), other.goes_up_to(most_turns)
   claim identical(one, other)
-
-  prove every turns in 0..=most_turns {
-    one.policy.taking(turns) == other.policy.taking(turns)
-      and one.shuffled.taking(turns) == other.shuffled.taking(turns)
-  }
 }
 
 // A total that's worked out from the counts is the sum of the flights' turns.

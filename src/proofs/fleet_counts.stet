@@ -147,9 +147,6 @@ proof fn borrow_is_the_search(queue: [Int], rank: Int, band: Int, before: Digits
   claim borrow_reaches(before.occupied(), start_in_band(queue, rank, band), bit)
     == (rank < 8 * band + 8 and search_reaches(queue, rank, 8 * band + bit + 1))
 
-  start = start_in_band(queue, rank, band)
-  band_bit_is_single(rank, band, bit)
-  borrow_moves_on(before.ones, before.twos, before.fours, start, max(bit - 1, 0))
   if bit > 0 {
     borrow_is_the_search(queue, rank, band, before, bit - 1)
     if rank < 8 * band + bit { chains.more_rows_allow_more(queue, rank + 1, 8 * band + bit) }
