@@ -64,17 +64,14 @@ pub fn SeatMap.positions(self) -> List<Position> {
   position_of
 }
 
-// Writes a full cabin's rows, each with a bar after its first `seats_on_left` seats.
-pub fn draw(rows: [List<Group>], seats_on_left: Int) -> Text {
+// Adds a full cabin's rows to the text, each with a bar after its first `seats_on_left` seats.
+pub fn draw(edit text: Text, rows: [List<Group>], seats_on_left: Int) {
   width = seat_width(rows.flat_map(groups => groups))
-  var text = ""
   for groups in rows {
     var cells = groups.map(group => "{group}".pad_start(width))
     cells.insert(seats_on_left, "|")
     text.add("{cells.join(" ")}\n")
   }
-
-  text
 }
 
 pub type TooLong {}

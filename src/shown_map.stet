@@ -8,8 +8,9 @@ const order_comment = "# The front row is first. The lowest group boards first.\
 
 // Shows the policy in a full cabin.
 pub fn full(chosen: BuiltIn, shape: Shape) -> Text {
-  rows = seat_map.draw(chosen.groups_by_row(shape), built_in.seats_on_left(shape.seats_per_row))
-  title_comment(chosen) + order_comment + rows
+  var text = title_comment(chosen) + order_comment
+  seat_map.draw(edit text, chosen.groups_by_row(shape), built_in.seats_on_left(shape.seats_per_row))
+  text
 }
 
 // Shows the policy on a map's cabin. The result is bytes, since a file's name needn't be UTF-8.
